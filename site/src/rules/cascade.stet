@@ -1,0 +1,151 @@
+// All that follows from one throw. It's worked out in full at the start, and the stage, the family
+// tree and the examiner all read this one record.
+import ./hall { Hat, Touch, touches }
+import ./hats { Charm, Trick }
+import ./stage { Arc }
+
+// How long a hat takes over its trick.
+pub const ticks_in_hat = 24
+
+// Rabbits that fly together. `parent` is the position of the flight that went into the hat which
+// they came out of, and the rabbit from the spring has none.
+pub data Troupe { rabbits: Int, arc: Arc, start: Int, parent: Size? } where rabbits > 0
+
+pub data Visit { hat: Size, trick: Trick }
+
+// A flight that visits no hat ends on the floor, and its rabbits run to the basket.
+pub data Flight { troupe: Troupe, ticks: Int, visit: Visit? }
+
+pub fn Flight.end(self) -> Int { @troupe.start + @ticks }
+pub fn Flight.last_speed(self) -> F64 { @troupe.arc.speed_at(F64(@ticks)) }
+pub fn Flight.enters(self, hat: Int) -> Bool { @visit is some(visit) and visit.hat == hat }
+
+pub fn Flight.landed(self) -> Int {
+  if @visit is none { @troupe.rabbits } else { 0 }
+}
+
+// The flights are in the order in which they end, and `total` is the count in the basket.
+pub type Cascade { pub readonly flights: List<Flight>, pub readonly total: Int }
+  claim @total == @flights.sum(flight => flight.landed())
+  // No rabbit appears or vanishes, except in a hat.
+  claim @total == 1 + @flights.sum(gain)
+
+spec fn gain(flight: Flight) -> Int {
+  visit = flight.visit else return 0
+  visit.trick.troupes * visit.trick.each - flight.troupe.rabbits
+}
+
+spec fn obeys_its_hat(flight: Flight, hall: [Hat]) -> Bool {
+  visit = flight.visit else return true
+  visit.hat < hall.size
+    and visit.trick.rule == hall[visit.hat].rule
+    and visit.trick.entered == flight.troupe.rabbits
+}
+
+spec fn keeps_its_speed(troupe: Troupe, flights: [Flight]) -> Bool {
+  parent = troupe.parent else return true
+  parent < flights.size and identical(troupe.arc.speed, flights[parent].last_speed())
+}
+
+pub fn throw(hall: [Hat], arc: Arc) -> Cascade {
+  claim terminates
+  claim every flight in result.flights { obeys_its_hat(flight, hall) }
+  claim every flight in result.flights { keeps_its_speed(flight.troupe, result.flights) }
+  claim every at in 0..hall.size { result.flights.count(it => it.enters(at)) <= hall[at].uses }
+
+  first = Troupe { rabbits: 1, arc, start: 0, parent: none }
+  var act = Act {
+    hall,
+    charms: hall.map(hat => Charm(hat.rule, hat.uses)),
+    flights: [],
+    air: [take_off(hall, first)],
+  }
+
+  while not act.air.is_empty() {
+    invariant identical(act.hall[..], hall)
+    decreases steps_left(act)
+
+    act.step()
+  }
+
+  Cascade { total: act.flights.sum(flight => flight.landed()), flights: act.flights }
+}
+
+data Airborne { troupe: Troupe, touches: List<Touch> }
+
+fn take_off(hall: [Hat], troupe: Troupe) -> Airborne {
+  Airborne { troupe, touches: touches(hall, troupe.arc) }
+}
+
+// A troupe flies past any hat that's used up.
+fn Airborne.next_touch(self, charms: [Charm]) -> Touch? {
+  @touches.first_where(touch => charms[touch.hat].uses_left > 0)
+}
+
+fn Airborne.next_stop(self, charms: [Charm]) -> Int {
+  @troupe.start + (@next_touch(charms)?.tick else @troupe.arc.ticks_to_floor())
+}
+
+// A cascade that's under way.
+type Act { hall: List<Hat>, charms: List<Charm>, flights: List<Flight>, air: List<Airborne> }
+  claim @charms.size == @hall.size
+  claim every at in 0..@hall.size { @charms[at].rule == @hall[at].rule }
+  claim every at in 0..@hall.size {
+    @flights.count(it => it.enters(at)) + @charms[at].uses_left == @hall[at].uses
+  }
+  claim every flight in @flights { obeys_its_hat(flight, @hall) }
+  claim every flight in @flights { keeps_its_speed(flight.troupe, @flights) }
+  claim every airborne in @air { keeps_its_speed(airborne.troupe, @flights) }
+  claim @flights.sum(it => it.landed()) + @air.sum(it => it.troupe.rabbits)
+    == 1 + @flights.sum(gain)
+
+// Each step takes one troupe out of the air, and puts back at most two, at the cost of a use.
+spec fn steps_left(act: Act) -> Int { 2 * act.charms.sum(charm => charm.uses_left) + act.air.size }
+
+// Ends the flight that's due to end first.
+fn Act.step(edit self) {
+  require not @air.is_empty()
+  claim steps_left(self) < steps_left(old self) and identical(@hall, old @hall)
+
+  next = @air.remove(first_to_stop(@air, @charms))
+  troupe = next.troupe
+  touch = next.next_touch(@charms) else {
+    @flights.push(Flight { troupe, ticks: troupe.arc.ticks_to_floor(), visit: none })
+    return
+  }
+
+  trick = @charms[touch.hat].perform(troupe.rabbits)
+  flight = Flight { troupe, ticks: touch.tick, visit: Visit { hat: touch.hat, trick } }
+  @air.append(offspring(@hall, flight, @flights.size))
+  @flights.push(flight)
+}
+
+// The troupes that come out of the hat which this flight went into.
+fn offspring(hall: [Hat], flight: Flight, parent: Size) -> List<Airborne> {
+  claim result.size <= 2
+  claim result.sum(it => it.troupe.rabbits) + flight.landed()
+    == flight.troupe.rabbits + gain(flight)
+  claim every it in result {
+    it.troupe.parent == parent and identical(it.troupe.arc.speed, flight.last_speed())
+  }
+
+  Visit { hat, trick } = flight.visit else return []
+  start = flight.end() + ticks_in_hat
+  var born = List<Airborne>()
+  for index in 0..trick.troupes {
+    arc = hall[hat].exit(flight.last_speed(), index, trick.troupes)
+    born.push(take_off(hall, Troupe { rabbits: trick.each, arc, start, parent }))
+  }
+
+  born
+}
+
+// In a tie, it's the troupe that has been in the air for longer.
+fn first_to_stop(air: [Airborne], charms: [Charm]) -> Int {
+  var first = 0
+  for index, other in air {
+    if other.next_stop(charms) < air[first].next_stop(charms) { first = index }
+  }
+
+  first
+}
