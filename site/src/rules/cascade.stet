@@ -2,7 +2,7 @@
 // tree and the examiner all read this one record.
 import ./hall { Hat, Touch, touches }
 import ./hats { Charm, Trick }
-import ./stage { Arc }
+import ./stage { Arc, Point }
 
 // How long a hat takes over its trick.
 pub const ticks_in_hat = 24
@@ -17,6 +17,7 @@ pub data Visit { hat: Size, trick: Trick }
 pub data Flight { troupe: Troupe, ticks: Int, visit: Visit? }
 
 pub fn Flight.end(self) -> Int { @troupe.start + @ticks }
+pub fn Flight.last_place(self) -> Point { @troupe.arc.position(F64(@ticks)) }
 pub fn Flight.last_speed(self) -> F64 { @troupe.arc.speed_at(F64(@ticks)) }
 pub fn Flight.enters(self, hat: Int) -> Bool { @visit is some(visit) and visit.hat == hat }
 

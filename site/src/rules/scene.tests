@@ -1,0 +1,31 @@
+import ./aim { Aim }
+import ./cascade { throw }
+import ./hanging { hang_hats }
+import ./papers { paper }
+
+test "the show ends with the whole total in the basket, and nothing moving" (seed: Int, aim: Aim) {
+  hall = hang_hats(paper(6).hats, seed)
+  cascade = throw(hall, aim.arc())
+  scene = scene_at(hall, cascade, final_tick(cascade))
+  expect scene.in_basket == cascade.total
+  expect scene.flyers.is_empty() and scene.runners.is_empty()
+  for index, hat in scene.hats {
+    visits = cascade.flights.filter(flight => flight.enters(index))
+    is_odd = visits.sum(flight => flight.troupe.rabbits) % 2 == 1
+    expect hat.uses_left == hall[index].uses - visits.size and not hat.is_busy
+    expect hat.is_holding == (hall[index].rule == :pair and is_odd)
+  }
+}
+
+test "a rabbit flies, is drawn into a hat, and comes out with its companion" {
+  hat = Hat { rule: :companion, uses: 1, center: Point { x: 400.0, y: 300.0 }, tilt: 0.0 }
+  drop = stage.Arc { from: Point { x: 400.0, y: 0.0 }, heading: stage.heading(0.0), speed: 0.0 }
+  cascade = throw([hat], drop)
+
+  // It touches the hat at tick 49, and the pair leaves at tick 73.
+  scenes = [40.0, 55.0, 65.0, 80.0].map(now => scene_at([hat], cascade, now))
+  expect scenes.map(scene => scene.flyers.sum(it => it.rabbits)) == [1, 1, 0, 2]
+  expect scenes.map(scene => scene.hats[0].uses_left) == [1, 0, 0, 0]
+  expect scenes.map(scene => scene.hats[0].is_busy) == [false, true, true, false]
+  expect scenes[0].flyers[0].at.y.is_near(176.0, 1e-9)
+}
