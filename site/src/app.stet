@@ -1,11 +1,11 @@
-import ./rules/papers
+import ./views/controls { Controls }
 import ./views/theater { Theater }
 
-var exam = papers.paper(1).exam()
-
 view Page() {
-  <main class="dark">
-    <h1>"The Rabbit Examination"</h1>
-    <Theater hall={@exam.hall}/>
-  </main>
+  <div class="page dark">
+    <header><h1>"The Rabbit Examination"</h1></header>
+    <main>
+      <section class="play" aria-label="The hall"><Theater/><Controls/></section>
+    </main>
+  </div>
 }

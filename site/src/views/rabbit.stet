@@ -15,3 +15,19 @@ pub view Rabbit() {
     <circle class="pink" cx="17.5" cy="-2" r="1.5"/>
   </g>
 }
+
+// A rabbit's head, seen from the front.
+pub view RabbitFace() {
+  <g class="rabbit face">
+    for lean in [-12, 12] {
+      <g transform="rotate({lean})">
+        <ellipse cy="-18" rx="3.8" ry="11"/>
+        <ellipse class="pink" cy="-18" rx="1.7" ry="8"/>
+      </g>
+    }
+    <ellipse rx="11.5" ry="10.5"/>
+    <circle class="eye" cx="-4.5" cy="-2" r="1.5"/>
+    <circle class="eye" cx="4.5" cy="-2" r="1.5"/>
+    <path class="pink" d="M -2.5 1.5 h 5 l -2.5 3 Z"/>
+  </g>
+}

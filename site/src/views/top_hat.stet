@@ -1,24 +1,25 @@
 import ../rules/hall { Hat, reach }
 import ../rules/hats { Rule }
-import ./rabbit { Rabbit }
+import ../rules/scene { HatState }
+import ./rabbit { RabbitFace }
 
 // A hat in the hall, with the halo that shows its reach and a pip for each of its uses.
-pub view HangingHat(hat: Hat, uses_left: Int, is_holding: Bool = false, is_busy: Bool = false) {
+pub view HangingHat(hat: Hat, state: HatState) {
   <g
     class="hat rule-{hat.rule.name}"
-    class.busy={is_busy}
-    class.spent={uses_left == 0 and not is_busy}
+    class.busy={state.is_busy}
+    class.spent={state.uses_left == 0 and not state.is_busy}
     transform="translate({hat.center.x} {hat.center.y})"
   >
     <circle class="halo" r={reach}/>
     <TopHat rule={hat.rule} tilt={hat.tilt}/>
-    if is_holding {
-      <g class="waiting" transform="rotate({hat.tilt}) translate(0 -32)"><Rabbit/></g>
+    if state.is_holding {
+      <g class="waiting" transform="rotate({hat.tilt}) translate(0 -30)"><RabbitFace/></g>
     }
     for pip in 0..hat.uses {
       <circle
         class="pip"
-        class.lit={pip < uses_left}
+        class.lit={pip < state.uses_left}
         cx={15 * pip - 15 * (hat.uses - 1) / 2}
         cy="56"
         r="5"

@@ -1,0 +1,60 @@
+// The state of the game, and all that the player can do to it.
+import ./rules/aim { Aim }
+import ./rules/cascade { Cascade, throw }
+import ./rules/papers
+import ./rules/scene { before_throw, final_tick, scene_at }
+import ./rules/stage
+
+// In review, the stage stays as the last throw left it, until the player aims again.
+pub type Phase = aiming | flying | review
+
+const opening_aim = Aim { angle: 45, power: 7 }
+
+pub var exam = papers.paper(1).exam()
+pub var aim = opening_aim
+pub var phase = Phase.aiming
+
+// The latest throw, and how many of its ticks have been shown.
+pub var cascade: Cascade? = none
+pub var clock = 0.0
+
+pub live scene = if @phase != :aiming and @cascade is some(thrown) {
+  scene_at(@exam.hall, thrown, @clock)
+} else {
+  before_throw(@exam.hall)
+}
+
+live last_tick = @cascade.map(thrown => final_tick(thrown)) else 0.0
+
+pub fn set_aim(chosen: Aim) {
+  if @phase == :flying { return }
+  @aim = chosen
+  @phase = :aiming
+}
+
+pub fn spring() {
+  if @phase == :flying { return }
+  @cascade = throw(@exam.hall, @aim.arc())
+  @clock = 0.0
+  @phase = :flying
+}
+
+pub fn finish() {
+  if @phase != :flying { return }
+  @clock = @last_tick
+  @phase = :review
+}
+
+task play {
+  run while @phase == :flying
+
+  var last_frame = await Window.next_frame()
+  loop {
+    now = await Window.next_frame()
+
+    // A hidden tab gets no frames, and the show should wait for whoever left it.
+    @clock += min(now - last_frame, 100.0) / 1000.0 * stage.ticks_per_second
+    last_frame = now
+    if @clock >= @last_tick { finish() }
+  }
+}
