@@ -1,8 +1,9 @@
+import ./keys
 import ./views/controls { Controls }
 import ./views/theater { Theater }
 
 view Page() {
-  <div class="page dark">
+  <div class="page dark" on.keydown={keys.press(event)}>
     <header><h1>"The Rabbit Examination"</h1></header>
     <main>
       <section class="play" aria-label="The hall"><Theater/><Controls/></section>

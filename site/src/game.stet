@@ -17,6 +17,7 @@ pub var phase = Phase.aiming
 // The latest throw, and how many of its ticks have been shown.
 pub var cascade: Cascade? = none
 pub var clock = 0.0
+pub live tick = @clock.to_int_clamped()
 
 pub live scene = if @phase != :aiming and @cascade is some(thrown) {
   scene_at(@exam.hall, thrown, @clock)

@@ -3,7 +3,7 @@ label { gap: 0.2rem; }
 input { width: 100%; min-width: 0; }
 b { color: var(--gold); font-variant-numeric: tabular-nums; }
 button { height: 3rem; }
-button.primary { padding-inline: 1.5rem; font: 700 1.3rem var(--font-heading); }
+button.primary { padding-inline: 1.5rem; background-image: none; font: 700 1.3rem var(--font-heading); }
 
 @media (max-width: 34rem) {
   .controls { grid-template-columns: 3fr 2fr; }

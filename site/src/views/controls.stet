@@ -1,12 +1,19 @@
 import icons { Icon }
 import ../game
+import ../keys
 import ../rules/aim { Aim, highest_angle, lowest_angle, most_power }
+
+// A slider keeps the arrow keys. It's disabled during a throw, so Space moves the focus off it.
+fn press_in_slider(event: KeyEvent) {
+  if event.key.starts_with("Arrow") { event.stop_propagation() }
+  if event.key == " " { Window.focus("stage") }
+}
 
 pub view Controls() {
   live is_flying = game.phase == :flying
 
   <div class="controls">
-    <label>
+    <label on.keydown={press_in_slider(event)}>
       <span>"Angle " <b>"{game.aim.angle}°"</b></span>
       <input
         type="range"
@@ -18,7 +25,7 @@ pub view Controls() {
         on.input={game.set_aim(Aim { ..game.aim, angle: value })}
       />
     </label>
-    <label>
+    <label on.keydown={press_in_slider(event)}>
       <span>"Power " <b>"{game.aim.power}"</b></span>
       <input
         type="range"
@@ -31,10 +38,19 @@ pub view Controls() {
       />
     </label>
     // These aren't truly disabled, since a disabled button would lose the keyboard's focus.
-    <button class="primary" aria-disabled={@is_flying} on.click={game.spring()}>
+    <button
+      class="primary"
+      aria-disabled={@is_flying}
+      on.click={game.spring()}
+      on.keydown={keys.keep_space(event)}
+    >
       <Icon name={icons.rabbit}/>"Spring!"
     </button>
-    <button aria-disabled={not @is_flying} on.click={game.finish()}>
+    <button
+      aria-disabled={not @is_flying}
+      on.click={game.finish()}
+      on.keydown={keys.keep_space(event)}
+    >
       <Icon name={icons.fast_forward}/>"Skip"
     </button>
   </div>

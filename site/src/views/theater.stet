@@ -1,9 +1,18 @@
+import ../aiming
 import ../game
 import ../rules/stage
 import ./performers { RunningRabbit, Troupe }
 import ./props { Basket, Spring, Student }
 import ./scenery { Backdrop, Curtains }
 import ./top_hat { HangingHat }
+import ./trails { Foresight, Wake }
+
+live prompt: Text? = match aiming.drag {
+  some(drag) if drag.is_armed => "Let go to spring!"
+  some(_) => "Let go here to call it off."
+  none if game.phase == :flying => none
+  none => "Press and drag to aim, then let go."
+}
 
 pub view Theater() {
   <div class="proscenium">
@@ -11,12 +20,24 @@ pub view Theater() {
       id="stage"
       viewBox="0 0 {stage.width} {stage.height}"
       role="img"
+      tabindex="0"
       aria-label="A hall of {game.exam.hall.size} hats"
+      on.pointerdown={aiming.press(event)}
+      on.pointermove={aiming.move(event)}
+      on.pointerup={aiming.release(event)}
+      on.pointercancel={aiming.cancel()}
     >
       <Backdrop/>
+      if game.phase != :aiming and game.cascade is some(cascade) {
+        <Wake cascade={cascade} now={game.tick}/>
+      }
       <Cast/>
+      if game.phase == :aiming and aiming.drag?.is_armed != false {
+        <Foresight hall={game.exam.hall} aim={game.aim}/>
+      }
       <Curtains/>
     </svg>
+    if @prompt is some(prompt) { <p class="prompt">{prompt}</p> }
   </div>
 }
 

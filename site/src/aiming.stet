@@ -1,0 +1,46 @@
+// Aiming with a pointer, which throws when it's let go.
+import ./game
+import ./rules/aim { Aim, aim_toward }
+import ./rules/stage { Point }
+
+// `is_armed` is false while the pointer is back at the spring.
+pub data Drag { pointer: Int, aim_before: Aim, is_armed: Bool = false }
+
+pub var drag: Drag? = none
+
+pub fn press(event: PointerEvent) {
+  if event.button != 0 or game.phase == :flying { return }
+
+  // A second finger mustn't take the aim from the first.
+  if @drag is some(drag) and drag.pointer != event.id { return }
+  @drag = Drag { pointer: event.id, aim_before: game.aim }
+  move(event)
+}
+
+pub fn move(event: PointerEvent) {
+  held = @drag else return
+  if held.pointer != event.id { return }
+  pointed = aim_toward(Point { x: event.x, y: event.y } * (stage.width / event.width))
+  @drag = Drag { ..held, is_armed: pointed is not none }
+  game.set_aim(pointed else held.aim_before)
+}
+
+pub fn release(event: PointerEvent) {
+  held = @drag else return
+  if held.pointer != event.id { return }
+  @drag = none
+  if held.is_armed { game.spring() }
+}
+
+pub fn cancel() {
+  held = @drag else return
+  @drag = none
+  game.set_aim(held.aim_before)
+}
+
+// A key can spring the rabbit in the middle of a drag, and letting go mustn't then throw another.
+task end_drag_at_throw {
+  run while game.phase == :flying
+
+  @drag = none
+}

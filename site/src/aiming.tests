@@ -1,0 +1,90 @@
+import test_tabs { BrowserTab, css, open_tab, wait }
+import ./playing { take_aim, text_of }
+
+with test_tabs
+
+fn point_at(tab: BrowserTab, x: F64, y: F64) { tab.point_at(css("#stage"), x, y) }
+
+// The spring is at (128, 552), so this is 60° up, and 252 away, which is six notches.
+fn begin_drag(tab: BrowserTab) {
+  point_at(tab, 400.0, 400.0)
+  tab.pointer_down()
+  point_at(tab, 254.0, 334.0)
+}
+
+fn aim_of(tab: BrowserTab) -> Text { text_of(tab, ".controls b") }
+fn is_flying(tab: BrowserTab) -> Bool { tab.is_disabled("Angle") }
+
+test "a drag aims, and letting go throws" {
+  tab = open_tab("/")
+  begin_drag(tab)
+  expect aim_of(tab) == "60° | 6" and not is_flying(tab)
+  tab.pointer_up()
+  expect is_flying(tab)
+
+  point_at(tab, 700.0, 400.0)
+  tab.pointer_down()
+  tab.press("escape")
+  tab.pointer_up()
+  expect aim_of(tab) == "60° | 6" and text_of(tab, ".basket .count") == "5 of 5"
+}
+
+test "a drag is called off by Escape, or by going back to the spring" {
+  tab = open_tab("/")
+  begin_drag(tab)
+  if each(true, false) { tab.press("escape") } else { point_at(tab, 130.0, 550.0) }
+  tab.pointer_up()
+  expect aim_of(tab) == "45° | 7" and not is_flying(tab)
+}
+
+test "a second finger doesn't aim or throw, and nor does a touch that's canceled" {
+  tab = open_tab("/")
+  tab.finger_down(css("#stage"), 254.0, 334.0)
+  tab.finger_down(css("#stage"), 400.0, 300.0, finger: 2)
+  tab.finger_up(finger: 2)
+  expect aim_of(tab) == "60° | 6" and not is_flying(tab)
+  tab.cancel_touch()
+  expect aim_of(tab) == "45° | 7" and not is_flying(tab)
+}
+
+test "Space in the middle of a drag makes one throw" {
+  tab = open_tab("/")
+  begin_drag(tab)
+  tab.press("space")
+  expect is_flying(tab)
+  tab.press("escape")
+  tab.pointer_up()
+  expect not is_flying(tab)
+}
+
+test "the arrow keys aim, but not once the rabbit has gone" {
+  tab = open_tab("/")
+  for key in ["up", "up", "up", "down", "left", "left", "right"] { tab.press(key) }
+  expect aim_of(tab) == "47° | 6"
+  tab.press("space")
+  tab.press("up")
+  expect aim_of(tab) == "47° | 6" and is_flying(tab)
+}
+
+test "a slider keeps its arrow keys, and a button keeps Space" {
+  tab = open_tab("/")
+  tab.press_in("Angle", "right")
+  expect aim_of(tab) == "46° | 7"
+  tab.press_in("Angle", "space")
+  expect is_flying(tab)
+  tab.press_in("Skip", "space")
+  expect not is_flying(tab)
+}
+
+test "the forecast shows three generations, and the rabbit then follows it" {
+  tab = open_tab("/")
+  take_aim(tab, 45, 7)
+
+  // Those are the rabbit, the pair that it becomes, and that pair's twins.
+  expect tab.count(css(".forecast")) == 4
+  foreseen = tab.attribute(css(".forecast[opacity='1'] polyline"), "points") else ""
+  expect foreseen.starts_with("128.0,552.0 146.4,534.1 ")
+  tab.click("Spring!")
+  wait(600ms)
+  expect tab.attribute(css(".wake polyline"), "points") == foreseen
+}
