@@ -1,11 +1,13 @@
 import ./keys
 import ./views/controls { Controls }
+import ./views/desk { Desk }
 import ./views/theater { Theater }
 
 view Page() {
   <div class="page dark" on.keydown={keys.press(event)}>
     <header><h1>"The Rabbit Examination"</h1></header>
     <main>
+      <Desk/>
       <section class="play" aria-label="The hall"><Theater/><Controls/></section>
     </main>
   </div>

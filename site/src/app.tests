@@ -39,3 +39,33 @@ test "a slow screen gets the same count" {
   wait(20s)
   expect text_of(tab, ".basket .count") == "6 of 5"
 }
+
+test "the examiner refuses a near miss, and passes the exact number" {
+  tab = open_tab("/")
+  expect text_of(tab, ".desk h2") == "Exactly 5 rabbits, please."
+  for _ in 0..3 { throw_at(tab, 45, 7) }
+  expect text_of(tab, ".speech") == "“6 rabbits. One too many, and no, you may not hide it.”"
+  expect text_of(tab, ".mark p") == "Throw 4, for ★★☆"
+  throw_at(tab, 60, 6)
+  expect text_of(tab, ".speech") == "“5 rabbits, to the whisker. You pass!”"
+  expect text_of(tab, ".mark p") == "Passed ★★☆"
+}
+
+test "springing twice or skipping twice is still one throw" {
+  tab = open_tab("/")
+  for key in ["space", "space", "escape", "escape"] { tab.press(key) }
+  wait(10s)
+  expect text_of(tab, ".mark p") == "Throw 2, for ★★★"
+}
+
+test "the hints set the power and then the angle, for a star each" {
+  tab = open_tab("/")
+  tab.click("Hint, for a star")
+  expect text_of(tab, ".controls b") == "45° | 6" and text_of(tab, ".mark p") == "Throw 1, for ★★☆"
+  expect text_of(tab, ".speech") == "“Between ourselves, I should use power 6.”"
+  tab.click("Hint, for a star")
+  expect text_of(tab, ".speech") == "“Oh, very well: 60° at power 6.”"
+  tab.press("space")
+  tab.click("Skip")
+  expect text_of(tab, ".mark p") == "Passed ★☆☆"
+}

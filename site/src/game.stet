@@ -3,6 +3,7 @@ import ./rules/aim { Aim }
 import ./rules/cascade { Cascade, throw }
 import ./rules/papers
 import ./rules/scene { before_throw, final_tick, scene_at }
+import ./rules/sitting { Sitting }
 import ./rules/stage
 
 // In review, the stage stays as the last throw left it, until the player aims again.
@@ -10,7 +11,10 @@ pub type Phase = aiming | flying | review
 
 const opening_aim = Aim { angle: 45, power: 7 }
 
-pub var exam = papers.paper(1).exam()
+pub var paper = papers.paper(1)
+pub var sitting = Sitting(@paper.exam())
+pub live exam = @sitting.exam
+
 pub var aim = opening_aim
 pub var phase = Phase.aiming
 
@@ -25,6 +29,8 @@ pub live scene = if @phase != :aiming and @cascade is some(thrown) {
   before_throw(@exam.hall)
 }
 
+pub live is_triumph = @phase == :review and @cascade?.total == @exam.target
+pub live can_ask_hint = @phase != :flying and @sitting.has_hint_left()
 live last_tick = @cascade.map(thrown => final_tick(thrown)) else 0.0
 
 pub fn set_aim(chosen: Aim) {
@@ -44,6 +50,11 @@ pub fn finish() {
   if @phase != :flying { return }
   @clock = @last_tick
   @phase = :review
+  @sitting.record(@aim)
+}
+
+pub fn ask_hint() {
+  if @can_ask_hint { set_aim(@sitting.take_hint(@aim)) }
 }
 
 task play {

@@ -1,0 +1,22 @@
+import ./papers { paper }
+
+// On the first paper this gives six, where five are wanted.
+const miss = Aim { angle: 45, power: 7 }
+
+fn stars_after(misses: Int, hints: Int) -> Int {
+  var sitting = Sitting(paper(1).exam())
+  for _ in 0..misses { sitting.record(miss) }
+  for _ in 0..hints { _ = sitting.take_hint(miss) }
+  answer = sitting.exam.answer
+  sitting.record(answer)
+  sitting.stars
+}
+
+test "a pass earns three stars within three throws, two within eight, and one after that" {
+  expect [0, 2, 3, 7, 8, 40].map(misses => stars_after(misses, 0)) == [3, 3, 2, 2, 1, 1]
+}
+
+test "each hint costs a star, but never the last one" {
+  expect [stars_after(0, 1), stars_after(0, 2), stars_after(3, 1), stars_after(9, 2)]
+    == [2, 1, 1, 1]
+}

@@ -1,0 +1,1 @@
+.stars { color: var(--gold); white-space: nowrap; }
