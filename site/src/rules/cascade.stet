@@ -31,9 +31,9 @@ pub type Cascade { pub readonly flights: List<Flight>, pub readonly total: Int }
   // No rabbit appears or vanishes, except in a hat.
   claim @total == 1 + @flights.sum(gain)
 
-spec fn gain(flight: Flight) -> Int {
+pub spec fn gain(flight: Flight) -> Int {
   visit = flight.visit else return 0
-  visit.trick.troupes * visit.trick.each - flight.troupe.rabbits
+  visit.trick.troupes * visit.trick.each - visit.trick.entered
 }
 
 spec fn obeys_its_hat(flight: Flight, hall: [Hat]) -> Bool {
@@ -124,8 +124,10 @@ fn Act.step(edit self) {
 // The troupes that come out of the hat which this flight went into.
 fn offspring(hall: [Hat], flight: Flight, parent: Size) -> List<Airborne> {
   claim result.size <= 2
-  claim result.sum(it => it.troupe.rabbits) + flight.landed()
-    == flight.troupe.rabbits + gain(flight)
+  claim if flight.visit is some(visit) {
+    result.sum(it => it.troupe.rabbits) == visit.trick.troupes * visit.trick.each
+  }
+
   claim every it in result {
     it.troupe.parent == parent and identical(it.troupe.arc.speed, flight.last_speed())
   }

@@ -28,6 +28,7 @@ pub type Trick {
   }
 
 pub fn Trick.released(self) -> Int { @troupes * @each }
+pub fn Trick.leaves_one_waiting(self) -> Bool { @held_after > @held_before }
 
 // The magic that's left in a hat, and the rabbit that may be waiting inside for a partner.
 pub type Charm { pub readonly rule: Rule, pub readonly uses_left: Size, pub readonly held: Int }
