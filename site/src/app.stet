@@ -1,6 +1,7 @@
 import ./keys
 import ./views/controls { Controls }
 import ./views/desk { Desk }
+import ./views/records { Records }
 import ./views/theater { Theater }
 
 view Page() {
@@ -9,6 +10,7 @@ view Page() {
     <main>
       <Desk/>
       <section class="play" aria-label="The hall"><Theater/><Controls/></section>
+      <Records/>
     </main>
   </div>
 }

@@ -1,6 +1,7 @@
 // The state of the game, and all that the player can do to it.
 import ./rules/aim { Aim }
 import ./rules/cascade { Cascade, throw }
+import ./rules/family { lineage }
 import ./rules/papers
 import ./rules/scene { before_throw, final_tick, scene_at }
 import ./rules/sitting { Sitting }
@@ -22,6 +23,10 @@ pub var phase = Phase.aiming
 pub var cascade: Cascade? = none
 pub var clock = 0.0
 pub live tick = @clock.to_int_clamped()
+pub live throw_number = @sitting.throws.size + if @phase == :flying { 1 } else { 0 }
+
+// The line of descent that the player has picked out in the family tree.
+pub var lit_flights: List<Size> = []
 
 pub live scene = if @phase != :aiming and @cascade is some(thrown) {
   scene_at(@exam.hall, thrown, @clock)
@@ -37,12 +42,14 @@ pub fn set_aim(chosen: Aim) {
   if @phase == :flying { return }
   @aim = chosen
   @phase = :aiming
+  @lit_flights = []
 }
 
 pub fn spring() {
   if @phase == :flying { return }
   @cascade = throw(@exam.hall, @aim.arc())
   @clock = 0.0
+  @lit_flights = []
   @phase = :flying
 }
 
@@ -55,6 +62,11 @@ pub fn finish() {
 
 pub fn ask_hint() {
   if @can_ask_hint { set_aim(@sitting.take_hint(@aim)) }
+}
+
+pub fn spotlight(flight: Size?) {
+  thrown = @cascade else return
+  @lit_flights = flight.map(id => lineage(thrown.flights, id)) else []
 }
 
 task play {

@@ -13,7 +13,7 @@
 h2, p { margin: 0; }
 .question { container-type: inline-size; }
 .paper { color: #c5aed0; font-size: 0.72rem; letter-spacing: 0.09em; text-transform: uppercase; }
-h2 { font-size: min(1.7rem, 7.8cqw); font-weight: 400; line-height: 1.2; letter-spacing: 0; }
+h2 { font-size: min(1.9rem, 8.2cqw); font-weight: 400; line-height: 1.2; letter-spacing: 0; }
 strong { color: var(--gold); font-size: 1.6em; }
 
 /* There's always room for two lines, so that on a phone the stage doesn't move under a finger. */

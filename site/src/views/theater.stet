@@ -5,7 +5,7 @@ import ./performers { RunningRabbit, Troupe }
 import ./props { Basket, Spring, Student }
 import ./scenery { Backdrop, Curtains }
 import ./top_hat { HangingHat }
-import ./trails { Foresight, Wake }
+import ./trails { Foresight, Spotlight, Wake }
 
 live prompt: Text? = match aiming.drag {
   some(drag) if drag.is_armed => "Let go to spring!"
@@ -30,6 +30,9 @@ pub view Theater() {
       <Backdrop/>
       if game.phase != :aiming and game.cascade is some(cascade) {
         <Wake cascade={cascade} now={game.tick}/>
+      }
+      if game.cascade is some(cascade) {
+        <Spotlight cascade={cascade} flights={game.lit_flights}/>
       }
       <Cast/>
       if game.phase == :aiming and aiming.drag?.is_armed != false {

@@ -31,6 +31,13 @@ pub view Wake(cascade: Cascade, now: Int) {
   }
 }
 
+pub view Spotlight(cascade: Cascade, flights: [Size]) {
+  for id in flights {
+    flight = cascade.flights[id]
+    <g class="spotlit"><Trail flight={flight} ticks={flight.ticks}/></g>
+  }
+}
+
 view Trail(flight: Flight, ticks: Int) {
   <polyline
     points={trail(flight, ticks).map(it => "{it.x.to_fixed(1)},{it.y.to_fixed(1)}").join(" ")}

@@ -1,0 +1,36 @@
+.records {
+  grid-area: records;
+  contain: size;
+  display: flex;
+  flex-direction: column;
+  min-height: 22rem;
+  overflow: hidden;
+  border-radius: 12px;
+  background: var(--cream);
+  box-shadow: inset 0 0 60px #b9904e40;
+  color: var(--ink);
+}
+
+.frame { container-type: size; position: relative; flex: 1; }
+.blank { display: grid; gap: 0.8rem; margin-block: auto; padding: 1rem 1.4rem; overflow: auto; }
+.blank > * { margin: 0; }
+.blank p { font: italic 1.05rem var(--font-heading); }
+h3 { font-size: 1.25rem; }
+
+.sum {
+  display: flex;
+  align-items: center;
+  justify-content: center;
+  gap: 0 3.5%;
+  min-height: 3.7rem;
+  margin: 0;
+  border-top: 1px solid #d9c59c;
+  font-size: 0.75rem;
+  text-align: center;
+}
+
+.sum b { display: block; color: var(--silk, var(--ink)); font: 700 1.5rem / 1.1 var(--font-heading); white-space: nowrap; }
+
+@media (max-width: 56rem) {
+  .records { height: 32rem; }
+}

@@ -1,0 +1,55 @@
+// The parchment beside the stage.
+import ../game
+import ../rules/cascade { Cascade }
+import ../rules/hats { Rule }
+import ../rules/ledger { ledger_of }
+import ./family_tree { FamilyTree }
+import ./legend { Legend }
+
+live rules_in_hall = Rule.all.filter(rule => game.exam.hall.any(hat => hat.rule == rule))
+
+pub view Records() {
+  // The parts in here have their own uses for the game's keys.
+  <section class="records light" aria-label="Records" on.keydown={event.stop_propagation()}>
+    <TreeSheet/>
+  </section>
+}
+
+view TreeSheet() {
+  if game.cascade is some(cascade) {
+    <div class="frame"><FamilyTree cascade={cascade} key={game.throw_number}/></div>
+    <p class="sum">
+      if game.phase == :flying { "Counting…" } else { <Sum cascade={cascade}/> }
+    </p>
+  } else {
+    <div class="blank">
+      <h3>"The hats in this hall"</h3>
+      <Legend rules={@rules_in_hall}/>
+      <p>
+        "Rabbits that fly together are a troupe. Spring one, and its family tree will grow here."
+      </p>
+    </div>
+  }
+}
+
+view Sum(cascade: Cascade) {
+  live ledger = ledger_of(cascade)
+
+  <span><b>"1"</b> " sprung "</span>
+  <Term
+    rule={:double}
+    sign="+"
+    count={@ledger.doubled}
+    words={if @ledger.doubled == 1 { "twin" } else { "twins" }}
+  />
+  <Term rule={:companion} sign="+" count={@ledger.companions} words="added"/>
+  <Term rule={:swallow} sign="−" count={@ledger.swallowed} words="swallowed"/>
+  <Term rule={:pair} sign="−" count={@ledger.waiting} words="waiting"/>
+  <span><b>"= {cascade.total}"</b> " in the basket"</span>
+}
+
+view Term(rule: Rule, sign: Str, count: Int, words: Str) {
+  if count > 0 {
+    <span class="rule-{rule.name}"><b>"{sign} {count}"</b> " {words} "</span>
+  }
+}

@@ -1,0 +1,40 @@
+import test_tabs { css, open_tab, wait }
+import ../playing { text_of, throw_at }
+
+with test_tabs
+
+test "before a throw, the parchment explains just the hats that are in the hall" {
+  tab = open_tab("/")
+  expect text_of(tab, ".records .legend b") == "doubling hat | companion hat | dot"
+}
+
+// One rabbit is doubled. One twin gains a companion, and the other is doubled again, and one of
+// those gains a companion too.
+test "the family tree shows each troupe and hat, and adds up to the basket" {
+  tab = open_tab("/")
+  throw_at(tab, 60, 6)
+  expect text_of(tab, ".family .size") == "1 | 1 | 1 | 1 | 2 | 1 | 2"
+  expect text_of(tab, ".family .sign") == "×2 | +1 | ×2 | +1"
+  expect text_of(tab, ".family .landed") == "2 | 1 | 2"
+  expect text_of(tab, ".sum > span") == "1 sprung | + 2 twins | + 2 added | = 5 in the basket"
+}
+
+test "the tree grows with the throw, and doesn't give away the count" {
+  tab = open_tab("/")
+  tab.click("Spring!")
+  wait(850ms)
+  expect text_of(tab, ".family .size") == "1 | 2" and text_of(tab, ".family .sign") == "+1"
+  expect tab.count(css(".family .landed")) == 0 and text_of(tab, ".sum") == "Counting…"
+
+  // The first two generations are in the middle of two columns, each 62 wide.
+  expect tab.attribute(css(".family .tie"), "d") == "M 62 22 V 62 H 62 V 80"
+}
+
+test "pointing at a troupe lights its line of descent, until the next throw" {
+  tab = open_tab("/")
+  throw_at(tab, 45, 7)
+  tab.hover(css(".member:last-child"))
+  expect text_of(tab, ".member.lit .size") == "1 | 2 | 2 | 3" and tab.count(css(".spotlit")) == 4
+  tab.press_in("Spring!", "enter")
+  expect tab.count(css(".spotlit")) == 0
+}
