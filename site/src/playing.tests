@@ -2,8 +2,8 @@
 import test_tabs { BrowserTab, css }
 
 pub fn take_aim(tab: BrowserTab, angle: Int, power: Int) {
-  tab.type("Angle", "{angle}")
-  tab.type("Power", "{power}")
+  tab.type(css("input[aria-label=Angle]"), "{angle}")
+  tab.type(css("input[aria-label=Power]"), "{power}")
 }
 
 // Makes a throw, and skips to its end.

@@ -1,4 +1,5 @@
-// What the examiner says.
+// What the examiner says, and how the family tree reads in words.
+import ./cascade { Flight }
 
 const small_numbers = [
   "zero", "one", "two", "three", "four", "five", "six", "seven", "eight", "nine", "ten", "eleven",
@@ -17,6 +18,21 @@ pub fn verdict(total: Int, target: Int) -> Text {
     1 => "{counted}. One too many, and no, you may not hide it."
     over if over > 0 => "{counted}. That is {spelled(over)} too many. Who is to feed them?"
     else => "{counted}. You owe me {spelled(target - total)} more."
+  }
+}
+
+pub fn fate(flight: Flight) -> Text {
+  troupe = flight.troupe.rabbits.with_noun("rabbit", "rabbits")
+  trick = flight.visit?.trick else return "{troupe} reached the basket"
+  match trick.rule {
+    :double => "{troupe} doubled to {trick.released()}"
+    :companion => "{troupe} gained a companion"
+    :swallow if trick.troupes == 0 => "{troupe} was swallowed"
+    :swallow => "{troupe} lost one to a hungry hat"
+    :pair if trick.troupes == 0 => "{troupe} waited for a partner"
+    :pair if trick.leaves_one_waiting() => "{troupe} left one waiting"
+    :pair if trick.held_after < trick.held_before => "{troupe} fetched a waiting partner"
+    :pair => "{troupe} went through in pairs"
   }
 }
 

@@ -1,4 +1,9 @@
 .records {
+  --background: var(--cream);
+  --card: var(--cream);
+  --border: #d9c59c;
+  --muted: #ecdcb9;
+  --accent: #ecdcb9;
   grid-area: records;
   contain: size;
   display: flex;
@@ -11,6 +16,8 @@
   color: var(--ink);
 }
 
+.tabs { flex: none; margin: 0; padding-inline: 1rem; }
+.leaf { display: flex; flex: 1; flex-direction: column; gap: 0; min-height: 0; margin: 0; padding: 0; }
 .frame { container-type: size; position: relative; flex: 1; }
 .blank { display: grid; gap: 0.8rem; margin-block: auto; padding: 1rem 1.4rem; overflow: auto; }
 .blank > * { margin: 0; }
@@ -24,7 +31,7 @@ h3 { font-size: 1.25rem; }
   gap: 0 3.5%;
   min-height: 3.7rem;
   margin: 0;
-  border-top: 1px solid #d9c59c;
+  border-top: 1px solid var(--border);
   font-size: 0.75rem;
   text-align: center;
 }

@@ -1,17 +1,44 @@
 // The parchment beside the stage.
+import widgets/tabs
 import ../game
 import ../rules/cascade { Cascade }
 import ../rules/hats { Rule }
 import ../rules/ledger { ledger_of }
 import ./family_tree { FamilyTree }
 import ./legend { Legend }
+import ./notebook { Notebook }
+import ./story { Story }
+
+table Sheet | title: Str {
+  tree      | "Family tree"
+  story     | "In words"
+  notebook  | "Notebook"
+}
 
 live rules_in_hall = Rule.all.filter(rule => game.exam.hall.any(hat => hat.rule == rule))
 
 pub view Records() {
+  var sheet = Sheet.tree
+
   // The parts in here have their own uses for the game's keys.
   <section class="records light" aria-label="Records" on.keydown={event.stop_propagation()}>
-    <TreeSheet/>
+    <tabs.Tabs
+      id="sheets"
+      class="tabs"
+      aria-label="Records"
+      items={Sheet.all}
+      selected={@sheet}
+      on.select={@sheet = value}
+    >
+      view label(tab) { {tab.title} }
+    </tabs.Tabs>
+    <tabs.Panel id="sheets" class="leaf">
+      match @sheet {
+        :tree => <TreeSheet/>
+        :story => <StorySheet/>
+        :notebook => <Notebook/>
+      }
+    </tabs.Panel>
   </section>
 }
 
@@ -29,6 +56,15 @@ view TreeSheet() {
         "Rabbits that fly together are a troupe. Spring one, and its family tree will grow here."
       </p>
     </div>
+  }
+}
+
+view StorySheet() {
+  if game.phase != :flying and game.cascade is some(cascade) {
+    <Story cascade={cascade}/>
+    <p class="sum"><Sum cascade={cascade}/></p>
+  } else {
+    <div class="blank"><p>"When a throw has been counted, its story is told here."</p></div>
   }
 }
 

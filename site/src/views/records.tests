@@ -1,4 +1,4 @@
-import test_tabs { css, open_tab, wait }
+import test_tabs { css, open_tab, role, wait }
 import ../playing { text_of, throw_at }
 
 with test_tabs
@@ -37,4 +37,32 @@ test "pointing at a troupe lights its line of descent, until the next throw" {
   expect text_of(tab, ".member.lit .size") == "1 | 2 | 2 | 3" and tab.count(css(".spotlit")) == 4
   tab.press_in("Spring!", "enter")
   expect tab.count(css(".spotlit")) == 0
+}
+
+test "the tree in words tells of the left twin's line, and then of the right's" {
+  tab = open_tab("/")
+  tab.click("In words")
+  expect tab.is_visible("When a throw has been counted, its story is told here.")
+  throw_at(tab, 60, 6)
+  expect tab.texts(role(:treeitem)) == [
+    "1 rabbit doubled to 2", "1 rabbit gained a companion", "2 rabbits reached the basket",
+    "1 rabbit doubled to 2", "1 rabbit reached the basket", "1 rabbit gained a companion",
+    "2 rabbits reached the basket",
+  ]
+
+  tab.click(role(:treeitem, "1 rabbit reached the basket"))
+  expect tab.count(css(".spotlit")) == 3
+}
+
+test "the notebook lists throws from the latest, and can aim as for any of them" {
+  tab = open_tab("/")
+  tab.click("Notebook")
+  expect tab.is_visible("You haven't thrown a rabbit yet.")
+  expect text_of(tab, ".trials") == "The examiner tried all 780 aims, and 150 of them made 5."
+  throw_at(tab, 45, 7)
+  throw_at(tab, 60, 6)
+  expect tab.texts(css("tbody td")) == ["2", "60°", "6", "5", "", "1", "45°", "7", "6", ""]
+  expect text_of(tab, ".exact") == "5"
+  tab.click("Aim as for throw 1")
+  expect text_of(tab, ".controls b") == "45° | 7"
 }
