@@ -25,6 +25,6 @@ main {
 @media (max-width: 56rem) {
   .page { padding-inline: 0.6rem; }
   header, main { max-width: var(--stage-width); }
-  h1 { font-size: 1.4rem; }
+  h1 { font-size: 1.4rem; line-height: 3rem; }
   main { grid-template: "desk" "play" "records" / minmax(0, 1fr); }
 }

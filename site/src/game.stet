@@ -1,4 +1,5 @@
 // The state of the game, and all that the player can do to it.
+import storage
 import ./rules/aim { Aim }
 import ./rules/cascade { Cascade, throw }
 import ./rules/family { lineage }
@@ -6,13 +7,18 @@ import ./rules/papers
 import ./rules/scene { before_throw, final_tick, scene_at }
 import ./rules/sitting { Sitting }
 import ./rules/stage
+import ./rules/transcript { Transcript }
 
 // In review, the stage stays as the last throw left it, until the player aims again.
 pub type Phase = aiming | flying | review
 
 const opening_aim = Aim { angle: 45, power: 7 }
 
-pub var paper = papers.paper(1)
+live saved = storage.slot("transcript", Transcript {})
+pub live transcript = @saved.value
+
+pub var paper_number = @transcript.first_unpassed()
+pub live paper = papers.paper(@paper_number)
 pub var sitting = Sitting(@paper.exam())
 pub live exam = @sitting.exam
 
@@ -38,6 +44,15 @@ pub live is_triumph = @phase == :review and @cascade?.total == @exam.target
 pub live can_ask_hint = @phase != :flying and @sitting.has_hint_left()
 live last_tick = @cascade.map(thrown => final_tick(thrown)) else 0.0
 
+pub fn open_paper(number: Int) {
+  if number == @paper_number { return }
+  @paper_number = number
+  @sitting = Sitting(@paper.exam())
+  @cascade = none
+  @phase = :aiming
+  set_aim(opening_aim)
+}
+
 pub fn set_aim(chosen: Aim) {
   if @phase == :flying { return }
   @aim = chosen
@@ -58,6 +73,9 @@ pub fn finish() {
   @clock = @last_tick
   @phase = :review
   @sitting.record(@aim)
+
+  (number, stars) = (@paper_number, @sitting.stars)
+  if @is_triumph { @saved.change(it => it.enter(number, stars)) }
 }
 
 pub fn ask_hint() {

@@ -2,9 +2,12 @@
 import icons { Icon }
 import ../game
 import ../keys
+import ../rules/papers { course }
 import ../rules/words { verdict }
+import ./diploma { Diploma }
 import ./owl { Mood, Owl }
 import ./stars { StarRow }
+import ./syllabus { sit, sit_for_honors }
 
 live mood: Mood = match game.phase {
   :aiming => :waiting
@@ -22,9 +25,12 @@ live speech: Text = match game.phase {
   }
 }
 
-// The focus goes to the stage, or Space would buy a second hint when it was meant to spring.
-fn ask_hint() {
+fn ask_hint(event: PointerEvent) {
+  // This button takes the place of Next paper, so a double click on either mustn't cost a star.
+  if event.click_count > 1 { return }
   game.ask_hint()
+
+  // Otherwise Space would buy a second hint, when it was meant to spring.
   Window.focus("stage")
 }
 
@@ -44,15 +50,33 @@ view Mark() {
   <div class="mark">
     if game.sitting.is_passed() {
       <p>"Passed " <StarRow count={game.sitting.stars}/></p>
+      <Onward/>
     } else {
       <p>
         "Throw {game.sitting.throws.size + 1}, for "
         <StarRow count={game.sitting.stars_on_offer()}/>
       </p>
-      <button class="small" aria-disabled={not game.can_ask_hint} on.click={ask_hint()}>
+      <button class="small" aria-disabled={not game.can_ask_hint} on.click={ask_hint(event)}>
         <Icon name={icons.lightbulb}/>
         if game.sitting.stars_on_offer() > 1 { "Hint, for a star" } else { "Hint" }
       </button>
     }
   </div>
+}
+
+view Onward() {
+  var shows_diploma = false
+
+  if game.paper_number == course.size {
+    <button class="primary" on.click={@shows_diploma = true}>
+      "Your diploma"<Icon name={icons.scroll}/>
+    </button>
+  } else {
+    <button class="primary" on.click={sit(game.paper_number + 1)}>
+      "Next paper"<Icon name={icons.arrow_right}/>
+    </button>
+  }
+  if @shows_diploma {
+    <Diploma on.close={@shows_diploma = false} on.proceed={sit_for_honors()}/>
+  }
 }

@@ -1,0 +1,24 @@
+nav { display: flex; gap: 0.3rem; }
+
+button {
+  display: grid;
+  place-content: center;
+  gap: 0;
+  width: 3rem;
+  height: 2.75rem;
+  border: 1px solid var(--edge);
+  border-radius: 8px;
+  font-size: 0.7rem;
+  line-height: 1.1;
+  text-align: center;
+}
+
+button:hover { background: var(--edge); }
+button[aria-current="true"] { border-color: var(--gold); background: #5e1a30; }
+b { font: 700 1.2rem / 1.1 var(--font-heading); }
+.honors { color: var(--gold); font-size: 1.3rem; }
+
+@media (max-width: 46rem) {
+  nav { order: 1; width: 100%; margin-bottom: 0.6rem; }
+  button { flex: 1; width: auto; }
+}

@@ -1,0 +1,82 @@
+import test_tabs { css, open_tab, wait }
+import ../playing { take_aim, text_of, throw_at }
+
+with test_tabs
+
+test "a student sits the whole course, takes the diploma and goes on to honors" {
+  set_time_limit(120s)
+  tab = open_tab("/")
+  for (angle, power, sum) in [
+    (60, 6, "1 | + 2 | + 2 | = 5"),
+    (75, 6, "1 | + 5 | + 2 | − 1 | = 7"),
+    (54, 9, "1 | + 8 | − 1 | = 8"),
+    (58, 7, "1 | + 1 | + 3 | − 2 | = 3"),
+  ] {
+    throw_at(tab, angle, power)
+    expect text_of(tab, ".sum b") == sum
+    tab.click("Next paper")
+  }
+
+  tab.click("Hint, for a star")
+  throw_at(tab, 57, 6)
+  expect tab.count(css(".basket .rabbit")) == 24 and not tab.is_visible("Honors")
+  tab.click("Next paper")
+  expect text_of(tab, ".desk h2") == "Exactly 13 rabbits, please."
+  throw_at(tab, 32, 7)
+  tab.click("Your diploma")
+  expect text_of(tab, ".seal") == "17 of 18 stars"
+  tab.click("Sit for honors")
+  expect tab.is_visible("Honors Problem 1") and tab.is_visible("Honors")
+  expect tab.count(css("dialog")) == 0
+}
+
+test "a rabbit that's left waiting shows in its hat, in the tree and in the sum" {
+  tab = open_tab("/")
+  tab.click("Paper 3")
+  throw_at(tab, 54, 9)
+  expect tab.count(css(".hat .waiting")) == 1
+  expect tab.count(css(".family .waiting")) == 2 and tab.count(css(".family .match")) == 1
+  expect text_of(tab, ".sum > span") == "1 sprung | + 8 twins | − 1 waiting | = 8 in the basket"
+}
+
+test "marks outlast a reload, and a worse sitting doesn't lower one" {
+  tab = open_tab("/")
+  throw_at(tab, 60, 6)
+  tab.reload()
+  expect text_of(tab, ".paper") == "The Hungry Hat"
+  tab.click("Paper 1")
+  tab.click("Hint, for a star")
+  throw_at(tab, 60, 6)
+  expect text_of(tab, ".mark p") == "Passed ★★☆"
+  expect tab.texts(css("nav .stars"))[..2] == ["★★★", "☆☆☆"]
+}
+
+test "changing papers in mid-throw drops the throw, and choosing the same paper changes nothing" {
+  tab = open_tab("/")
+  take_aim(tab, 60, 6)
+  tab.click("Spring!")
+  wait(200ms)
+  tab.click("Paper 1")
+  expect tab.count(css(".troupe")) == 1
+  tab.click("Paper 6")
+  wait(10s)
+  expect tab.count(css(".troupe")) == 0 and text_of(tab, ".basket .count") == "0 of 13"
+  expect text_of(tab, ".mark p") == "Throw 1, for ★★★" and not text_of(tab, "nav").contains("★")
+}
+
+test "a double click on Next paper buys no hint" {
+  tab = open_tab("/")
+  throw_at(tab, 60, 6)
+  test_tabs.browser_only()
+  tab.double_click("Next paper")
+  expect text_of(tab, ".mark p") == "Throw 1, for ★★★"
+}
+
+test "saved marks that can't be read give a fresh start" {
+  tab = open_tab("/")
+  tab.store(:local, "transcript", `{"best":[[1,2]]}`)
+  expect tab.texts(css("nav .stars"))[0] == "★★☆"
+  tab.store(:local, "transcript", `{"best":[[1,9]]}`)
+  tab.reload()
+  expect text_of(tab, ".paper") == "Elementary Multiplication"
+}
