@@ -16,7 +16,10 @@ test "a throw plays out, fills the basket and uses up the hats that it went thro
   tab.click("Spring!")
   wait(200ms)
   expect tab.count(css(".troupe .rabbit")) == 1 and text_of(tab, ".basket .count") == "0 of 5"
-  wait(1300ms)
+  wait(400ms)
+  expect text_of(tab, ".caption") == "1 → 2"
+  wait(900ms)
+  expect text_of(tab, ".caption") == "2 → 4"
   expect text_of(tab, ".troupe text") == "2 | 2" and tab.count(css(".troupe .rabbit")) == 4
   wait(5s)
   expect text_of(tab, ".basket .count") == "6 of 5" and tab.count(css(".basket .rabbit")) == 6
@@ -45,10 +48,10 @@ test "the examiner refuses a near miss, and passes the exact number" {
   expect text_of(tab, ".desk h2") == "Exactly 5 rabbits, please."
   for _ in 0..3 { throw_at(tab, 45, 7) }
   expect text_of(tab, ".speech") == "“6 rabbits. One too many, and no, you may not hide it.”"
-  expect text_of(tab, ".mark p") == "Throw 4, for ★★☆"
+  expect text_of(tab, ".mark p") == "Throw 4, for ★★☆" and tab.count(css(".banner")) == 0
   throw_at(tab, 60, 6)
   expect text_of(tab, ".speech") == "“5 rabbits, to the whisker. You pass!”"
-  expect text_of(tab, ".mark p") == "Passed ★★☆"
+  expect text_of(tab, ".mark p") == "Passed ★★☆" and text_of(tab, ".banner") == "Exactly five!"
 }
 
 test "springing twice or skipping twice is still one throw" {

@@ -67,8 +67,9 @@ test "changing papers in mid-throw drops the throw, and choosing the same paper 
 test "a double click on Next paper buys no hint" {
   tab = open_tab("/")
   throw_at(tab, 60, 6)
-  test_tabs.browser_only()
+  button = tab.bounding_box("Next paper")
   tab.double_click("Next paper")
+  expect tab.bounding_box("Hint, for a star").overlaps(button)
   expect text_of(tab, ".mark p") == "Throw 1, for ★★★"
 }
 

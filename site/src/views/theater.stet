@@ -1,11 +1,12 @@
 import ../aiming
 import ../game
 import ../rules/stage
+import ./flourishes { Captions, Ovation }
 import ./performers { RunningRabbit, Troupe }
 import ./props { Basket, Spring, Student }
 import ./scenery { Backdrop, Curtains }
 import ./top_hat { HangingHat }
-import ./trails { Foresight, Spotlight, Wake }
+import ./trails { Foresight, Handle, Spotlight, Wake }
 
 live prompt: Text? = match aiming.drag {
   some(drag) if drag.is_armed => "Let go to spring!"
@@ -38,7 +39,9 @@ pub view Theater() {
       if game.phase == :aiming and aiming.drag?.is_armed != false {
         <Foresight hall={game.exam.hall} aim={game.aim}/>
       }
+      if aiming.drag?.is_armed == true { <Handle aim={game.aim}/> }
       <Curtains/>
+      if game.is_triumph { <Ovation total={game.scene.in_basket}/> }
     </svg>
     if @prompt is some(prompt) { <p class="prompt">{prompt}</p> }
   </div>
@@ -53,4 +56,7 @@ view Cast() {
   for runner in game.scene.runners { <RunningRabbit runner={runner}/> }
   for flyer in game.scene.flyers { <Troupe flyer={flyer}/> }
   <Basket count={game.scene.in_basket} target={game.exam.target}/>
+  if game.phase == :flying and game.cascade is some(cascade) {
+    <Captions hall={game.exam.hall} cascade={cascade} now={game.tick}/>
+  }
 }

@@ -10,6 +10,7 @@ polyline { fill: none; stroke-linecap: round; stroke-linejoin: round; }
 }
 
 .handle { fill: #e9b94933; stroke: var(--gold); stroke-width: 2.5; }
+.handle line { opacity: 0.2; }
 .wake { stroke: #d9cdfd; stroke-width: 2; opacity: 0.3; }
 .spotlit { stroke: #ffb454; stroke-width: 4.5; }
 
