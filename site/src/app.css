@@ -10,6 +10,7 @@
 header, main { max-width: calc(var(--stage-width) + 32rem); margin-inline: auto; }
 header { display: flex; flex-wrap: wrap; align-items: center; gap: 0 1rem; min-height: 4rem; }
 h1 { margin: 0 auto 0 0; color: var(--gold); font-size: 1.85rem; letter-spacing: 0; }
+.tools { display: flex; }
 
 main {
   display: grid;

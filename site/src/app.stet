@@ -1,7 +1,10 @@
+import icons { Icon }
 import widgets/tooltips { Tooltips }
 import ./keys
+import ./sound
 import ./views/controls { Controls }
 import ./views/desk { Desk }
+import ./views/help { HelpButton }
 import ./views/records { Records }
 import ./views/syllabus { Syllabus }
 import ./views/theater { Theater }
@@ -11,6 +14,7 @@ view Page() {
     <header on.keydown={keys.keep_space(event)}>
       <h1>"The Rabbit Examination"</h1>
       <Syllabus/>
+      <div class="tools"><MuteButton/><HelpButton/></div>
     </header>
     <main>
       <Desk/>
@@ -19,4 +23,12 @@ view Page() {
     </main>
     <Tooltips/>
   </div>
+}
+
+view MuteButton() {
+  live label = if sound.is_muted { "Turn sound on" } else { "Turn sound off" }
+
+  <button class="icon ghost" aria-label={@label} data-tip={@label} on.click={sound.toggle()}>
+    <Icon name={if sound.is_muted { icons.volume_x } else { icons.volume_2 }}/>
+  </button>
 }

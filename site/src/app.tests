@@ -72,3 +72,19 @@ test "the hints set the power and then the angle, for a star each" {
   tab.click("Skip")
   expect text_of(tab, ".mark p") == "Passed ★☆☆"
 }
+
+test "the help explains every hat, and keys don't play the game behind it" {
+  tab = open_tab("/")
+  tab.click("How to play")
+  expect text_of(tab, "dialog .sign") == "×2 | +1 | −1 | pair"
+  for key in ["up", "space", "escape"] { tab.press(key) }
+  expect tab.count(css("dialog")) == 0
+  expect text_of(tab, ".controls b") == "45° | 7" and tab.count(css(".family")) == 0
+}
+
+test "the sound stays off after a reload" {
+  tab = open_tab("/")
+  tab.click("Turn sound off")
+  tab.reload()
+  expect tab.is_visible("Turn sound on")
+}

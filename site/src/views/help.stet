@@ -1,0 +1,42 @@
+import icons { Icon }
+import widgets/dialog { Dialog }
+import widgets/shortcuts
+import ../keys
+import ../rules/hats { Rule }
+import ./legend { Legend }
+
+pub view HelpButton() {
+  var is_open = false
+
+  <button
+    class="icon ghost"
+    aria-label="How to play"
+    data-tip="How to play"
+    on.click={@is_open = true}
+  >
+    <Icon name={icons.circle_question_mark}/>
+  </button>
+  if @is_open { <Help on.close={@is_open = false}/> }
+}
+
+view Help(on.close) {
+  <Dialog class="help light" aria-label="The rules" on.close={on.close()}>
+    <h2 tabindex="-1" autofocus>"How to play"</h2>
+    <p>
+      "Spring one rabbit, and finish with exactly the number that the examiner asks for. Drag on "
+      "the stage to aim, farther from the spring for more power, and let go. The dotted lines look "
+      "three flights ahead."
+    </p>
+    <p>
+      "Rabbits that fly together are a troupe. A hat draws in any troupe that touches its halo, "
+      "and they fly out the way it leans, as fast as they came in. All who land run to the basket."
+    </p>
+    <Legend rules={Rule.all}/>
+    <p>
+      "A pass earns three stars within three throws, two within eight, and one after that. Each "
+      "hint costs a star, but never your last."
+    </p>
+    <shortcuts.Sheet commands={keys.commands}/>
+    <button class="primary" on.click={on.close()}>"Back to the hall"</button>
+  </Dialog>
+}
