@@ -18,6 +18,9 @@ h2, h3 { font-family: var(--font-heading); }
 /* A family tree is narrowest at the top, so that's where these hide nothing. */
 .records .zoomable-buttons { inset: 0.5rem 0.5rem auto auto; }
 .records .zoomable-buttons button { background: #ecdcb9; }
+.records :is(table, tr, td) { background: none; }
+.records th { background: #f1e4c6; }
+.records :is(th, td) { padding-inline: 0 0.6rem; }
 
 /* Each kind of hat keeps its colors wherever it's shown. */
 .rule-double { --silk: #6d3fb5; --glow: #cfb0ff; }

@@ -1,6 +1,7 @@
 .page {
   /* The stage is as wide as it can be while its controls stay in the window. */
   --stage-width: max(34rem, (100dvh - 9.75rem) * 840 / 680);
+  --secondary: var(--edge);
   min-height: 100dvh;
   padding: 0 1.25rem 0.75rem;
   background: radial-gradient(ellipse at 35% 30%, #2d1633, var(--night) 75%);

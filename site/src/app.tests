@@ -88,3 +88,32 @@ test "the sound stays off after a reload" {
   tab.reload()
   expect tab.is_visible("Turn sound on")
 }
+
+test "a double click buys one hint" {
+  tab = open_tab("/")
+  tab.double_click("Hint, for a star")
+  expect text_of(tab, ".mark p") == "Throw 1, for ★★☆"
+}
+
+test "on a phone nothing is cut off, and the stage stays put whatever the examiner says" {
+  set_time_limit(120s)
+  tab = open_tab("/")
+  tab.resize(360, 740)
+  top = tab.bounding_box(css("#stage")).y
+  for paper in 1..=6 {
+    tab.click("Paper {paper}")
+    expect tab.bounding_box(css("#stage")).y == top
+    throw_at(tab, 60, 6)
+    expect tab.bounding_box(css("#stage")).y == top
+    expect not tab.overflows_horizontally(css("html"))
+    expect not tab.overflows_horizontally(css(".sum"))
+  }
+
+  tab.click("Notebook")
+  expect not tab.overflows_horizontally(css(".notebook"))
+}
+
+test "random play never breaks the page" {
+  set_time_limit(120s)
+  open_tab("/").run_random_steps(80)
+}

@@ -26,7 +26,7 @@ live speech: Text = match game.phase {
 }
 
 fn ask_hint(event: PointerEvent) {
-  // This button takes the place of Next paper, so a double click on either mustn't cost a star.
+  // A double click mustn't cost two stars.
   if event.click_count > 1 { return }
   game.ask_hint()
 

@@ -6,7 +6,7 @@ text { text-anchor: middle; }
   stroke-width: 5;
   paint-order: stroke;
   font: 700 24px var(--font-sans);
-  animation: rise 1.1s ease-out forwards;
+  animation: rise 0.25s ease-out;
 }
 
 .sparks {
@@ -24,8 +24,7 @@ text { text-anchor: middle; }
 .banner text { fill: #8f1b33; font: italic 700 40px var(--font-heading); }
 
 @keyframes rise {
-  70% { opacity: 1; }
-  to { opacity: 0; translate: 0 -16px; }
+  from { opacity: 0; translate: 0 16px; }
 }
 
 @keyframes spark {

@@ -36,7 +36,7 @@ view Help(on.close) {
       "A pass earns three stars within three throws, two within eight, and one after that. Each "
       "hint costs a star, but never your last."
     </p>
-    <shortcuts.Sheet commands={keys.commands}/>
+    <shortcuts.Sheet class="keys" commands={keys.commands}/>
     <button class="primary" on.click={on.close()}>"Back to the hall"</button>
   </Dialog>
 }

@@ -14,11 +14,11 @@ live entries = List.filled_by(game.sitting.throws.size, index => {
 
 pub view Notebook() {
   live columns = [
-    column("number", "Throw"),
-    column("angle", "Angle", numeric: true),
-    column("power", "Power", numeric: true),
-    column("rabbits", "Rabbits", numeric: true),
-    data_table.actions_column("Aim again"),
+    column("number", "Throw", width: 68),
+    column("angle", "Angle", width: 60),
+    column("power", "Power", width: 62),
+    column("rabbits", "Rabbits", width: 74),
+    data_table.actions_column("Aim again", width: 48),
   ]
   live table = data_table.table(
     @entries,
