@@ -1,5 +1,6 @@
 import test_tabs { css, open_tab, wait }
 import ./playing { text_of, throw_at }
+import ./rules/papers
 
 with test_tabs
 
@@ -8,6 +9,15 @@ test "each hat shows its rule, and a pip for each use" {
   expect tab.texts(css(".hat .sign")) == ["+1", "×2", "+1", "×2", "+1"]
   expect tab.count(css(".hat.rule-companion .pip.lit")) == 4
   expect tab.count(css(".hat.rule-double .pip.lit")) == 2
+}
+
+test "each hat is drawn where it hangs, and leans the way that it throws" {
+  tab = open_tab("/")
+  for hat in papers.paper(1).exam().hall {
+    drawn = ".hat[transform='translate({hat.center.x} {hat.center.y})'] .top-hat"
+    expect tab.attribute(css(drawn), "transform") == "rotate({hat.tilt})"
+    expect text_of(tab, drawn) == hat.rule.sign
+  }
 }
 
 // The opening aim goes through +1 and then ×2, and both twins go through another +1.

@@ -35,6 +35,8 @@ test "pointing at a troupe lights its line of descent, until the next throw" {
   throw_at(tab, 45, 7)
   tab.hover(css(".member:last-child"))
   expect text_of(tab, ".member.lit .size") == "1 | 2 | 2 | 3" and tab.count(css(".spotlit")) == 4
+  last_flight = tab.attribute(css(".wake:has(+ .spotlit) polyline"), "points") else ""
+  expect tab.count(css(".spotlit polyline[points='{last_flight}']")) == 1
   tab.press_in("Spring!", "enter")
   expect tab.count(css(".spotlit")) == 0
 }

@@ -37,6 +37,11 @@ test "a rabbit that's left waiting shows in its hat, in the tree and in the sum"
   expect tab.count(css(".hat .waiting")) == 1
   expect tab.count(css(".family .waiting")) == 2 and tab.count(css(".family .match")) == 1
   expect text_of(tab, ".sum > span") == "1 sprung | + 8 twins | − 1 waiting | = 8 in the basket"
+
+  // The two that met are twins of the third generation, so their line runs along that row.
+  line = tab.attribute(css(".family .match"), "d") else ""
+  parts = line.split(' ').list()
+  expect parts[2] == "138" and parts[9] == "138" and parts[1] != parts[8]
 }
 
 test "marks outlast a reload, and a worse sitting doesn't lower one" {
@@ -61,6 +66,7 @@ test "changing papers in mid-throw drops the throw, and choosing the same paper 
   tab.click("Paper 6")
   wait(10s)
   expect tab.count(css(".troupe")) == 0 and text_of(tab, ".basket .count") == "0 of 13"
+  expect tab.count(css(".family")) == 0 and tab.is_visible("The hats in this hall")
   expect text_of(tab, ".mark p") == "Throw 1, for ★★★" and not text_of(tab, "nav").contains("★")
 }
 
