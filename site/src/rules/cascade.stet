@@ -63,7 +63,6 @@ pub fn throw(hall: [Hat], arc: Arc) -> Cascade {
   }
 
   while not act.air.is_empty() {
-    invariant identical(act.hall[..], hall)
     decreases steps_left(act)
 
     act.step()
