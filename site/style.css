@@ -20,7 +20,7 @@ h2, h3 { font-family: var(--font-heading); }
 .records .zoomable-buttons button { background: #ecdcb9; }
 .records :is(table, tr, td) { background: none; }
 .records th { background: #f1e4c6; }
-.records :is(th, td) { padding-inline: 0 0.6rem; }
+.records :is(th, td) { padding-inline: 0 0.375rem; }
 
 /* Each kind of hat keeps its colors wherever it's shown. */
 .rule-double { --silk: #6d3fb5; --glow: #cfb0ff; }

@@ -13,10 +13,11 @@ live entries = List.filled_by(game.sitting.throws.size, index => {
 })
 
 pub view Notebook() {
+  // A heading keeps room for its sort arrow even when that's hidden, and all five must fit a phone.
   live columns = [
-    column("number", "Throw", width: 68),
-    column("angle", "Angle", width: 60),
-    column("power", "Power", width: 62),
+    column("number", "Throw", width: 66),
+    column("angle", "Angle", width: 64),
+    column("power", "Power", width: 66),
     column("rabbits", "Rabbits", width: 74),
     data_table.actions_column("Aim again", width: 48),
   ]

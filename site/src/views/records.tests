@@ -68,3 +68,24 @@ test "the notebook lists throws from the latest, and can aim as for any of them"
   tab.click("Aim as for throw 1")
   expect text_of(tab, ".controls b") == "45° | 7"
 }
+
+// A heading that's cut to "An…" still has all of its text, so only its layout gives it away.
+test "the notebook's headings and figures are shown whole, whichever column it's sorted by" {
+  set_time_limit(120s)
+  tab = open_tab("/")
+  tab.click("Paper 6")
+  throw_at(tab, 45, 7)
+  throw_at(tab, 32, 7)
+  tab.click("Notebook")
+  expect text_of(tab, ".notebook th button") == "Throw | Angle | Power | Rabbits"
+  expect text_of(tab, ".exact") == "13"
+
+  for (width, height) in [(1280, 800), (900, 700), (360, 740)] {
+    tab.resize(width, height)
+    for heading in ["Angle", "Power", "Rabbits", "Throw"] {
+      expect not tab.overflows_horizontally(css(".notebook th button, .notebook th button *"))
+      expect not tab.overflows_horizontally(css(".notebook, .notebook td"))
+      tab.click(role(:button, heading))
+    }
+  }
+}
