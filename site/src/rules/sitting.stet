@@ -12,6 +12,23 @@ pub table Hint | cost: Int {
   whole_aim    | 2
 }
 
+spec fn hints_taken(hint: Hint) -> Int {
+  match hint {
+    :unasked => 0
+    :power => 1
+    :whole_aim => 2
+  }
+}
+
+// The whole scale of marks, for a first pass at throw number `attempt`.
+spec fn mark(attempt: Int, hints: Int) -> Int {
+  match hints {
+    0 => if attempt <= 3 { 3 } else if attempt <= 8 { 2 } else { 1 }
+    1 => if attempt <= 3 { 2 } else { 1 }
+    else => 1
+  }
+}
+
 pub type Sitting {
   pub readonly exam: Exam,
   pub readonly throws: List<Trial> = [],
@@ -22,12 +39,22 @@ pub type Sitting {
   // The exact number always passes, and nothing else does.
   claim (@stars > 0) == @throws.any(it => it.total == @exam.target)
 
-pub fn Sitting.new(take exam: Exam) -> Sitting { Sitting { exam } }
+pub fn Sitting.new(take exam: Exam) -> Sitting {
+  claim identical(result.exam, old exam) and result.throws.is_empty() and result.hint == :unasked
 
-pub fn Sitting.is_passed(self) -> Bool { @stars > 0 }
+  Sitting { exam }
+}
+
+pub fn Sitting.is_passed(self) -> Bool {
+  claim result == @throws.any(it => it.total == @exam.target)
+
+  @stars > 0
+}
 
 // What the next throw earns, if it's the first to pass.
 pub fn Sitting.stars_on_offer(self) -> Stars {
+  claim result == mark(@throws.size + 1, hints_taken(@hint))
+
   for_throws = if @throws.size < 3 { 3 } else if @throws.size < 8 { 2 } else { 1 }
   max(for_throws - @hint.cost, 1)
 }
@@ -36,17 +63,36 @@ pub fn Sitting.record(edit self, aim: Aim) {
   // Playing on after a pass can't spoil it.
   claim if old @stars > 0 { @stars == old @stars }
   claim @throws.size == old @throws.size + 1 and @throws.last()?.aim == aim
+  claim (old @throws).is_prefix_of(@throws) and identical(@exam, old @exam) and @hint == old @hint
+  claim if old @stars == 0 and @stars > 0 { @stars == mark(@throws.size, hints_taken(@hint)) }
+
+  // Nobody gets less than they were offered, or gains by wasting a throw.
+  claim if old @stars == 0 and @stars > 0 { @stars == (old self).stars_on_offer() }
+  claim @stars_on_offer() <= (old self).stars_on_offer()
 
   total = throw(@exam.hall, aim.arc()).total
   if total == @exam.target and not @is_passed() { @stars = @stars_on_offer() }
   @throws.push(Trial { aim, total })
 }
 
-pub fn Sitting.has_hint_left(self) -> Bool { @hint != :whole_aim and not @is_passed() }
+pub fn Sitting.has_hint_left(self) -> Bool {
+  claim result == (hints_taken(@hint) < 2 and @stars == 0)
+
+  @hint != :whole_aim and not @is_passed()
+}
 
 // Returns the student's aim, corrected by as much as the hint gives away.
 pub fn Sitting.take_hint(edit self, aim: Aim) -> Aim {
   claim if @hint == :whole_aim { throw(@exam.hall, result.arc()).total == @exam.target }
+  claim if @hint == :power {
+    result.angle == aim.angle and result.power == @exam.answer.power
+  }
+
+  claim hints_taken(@hint) == min(hints_taken(old @hint) + 1, 2)
+
+  // A hint costs one star, but never the last. It costs no throw, and no mark that's been earned.
+  claim @stars_on_offer() == max((old self).stars_on_offer() - 1, 1)
+  claim identical(self, Sitting { ..old self, hint: @hint })
 
   @hint = if @hint == :unasked { :power } else { :whole_aim }
   if @hint == :power { Aim { ..aim, power: @exam.answer.power } } else { @exam.answer }
