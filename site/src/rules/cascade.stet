@@ -30,6 +30,26 @@ pub type Cascade { pub readonly flights: List<Flight>, pub readonly total: Int }
   claim @total == @flights.sum(flight => flight.landed())
   // No rabbit appears or vanishes, except in a hat.
   claim @total == 1 + @flights.sum(gain)
+  // Every flight descends from the first, and a hat's troupes all fly, with no others beside them.
+  claim @flights.size > 0
+  claim every id, flight in @flights { follows_its_parent(flight.troupe, id, @flights) }
+  claim every id, flight in @flights {
+    @flights.count(it => it.troupe.parent == id) == troupes_let_out(flight)
+  }
+
+pub spec fn end_of(flight: Flight) -> Int { flight.troupe.start + flight.ticks }
+
+spec fn troupes_let_out(flight: Flight) -> Int { flight.visit?.trick.troupes else 0 }
+
+// A troupe that has `earlier` flights before it came of one of those, and is the size that its
+// parent's hat let out.
+spec fn follows_its_parent(troupe: Troupe, earlier: Int, flights: [Flight]) -> Bool {
+  parent = troupe.parent else return earlier == 0
+  parent < earlier <= flights.size
+    and flights[parent].visit is some(visit)
+    and troupe.rabbits == visit.trick.each
+    and troupe.start == end_of(flights[parent]) + ticks_in_hat
+}
 
 pub spec fn gain(flight: Flight) -> Int {
   visit = flight.visit else return 0
@@ -50,6 +70,7 @@ spec fn keeps_its_speed(troupe: Troupe, flights: [Flight]) -> Bool {
 
 pub fn throw(hall: [Hat], arc: Arc) -> Cascade {
   claim terminates
+  claim identical(result.flights[0].troupe, Troupe { rabbits: 1, arc, start: 0, parent: none })
   claim every flight in result.flights { obeys_its_hat(flight, hall) }
   claim every flight in result.flights { keeps_its_speed(flight.troupe, result.flights) }
   claim every at in 0..hall.size { result.flights.count(it => it.enters(at)) <= hall[at].uses }
@@ -63,6 +84,7 @@ pub fn throw(hall: [Hat], arc: Arc) -> Cascade {
   }
 
   while not act.air.is_empty() {
+    invariant identical(founder(act), some(first))
     decreases steps_left(act)
 
     act.step()
@@ -98,6 +120,17 @@ type Act { hall: List<Hat>, charms: List<Charm>, flights: List<Flight>, air: Lis
   claim every airborne in @air { keeps_its_speed(airborne.troupe, @flights) }
   claim @flights.sum(it => it.landed()) + @air.sum(it => it.troupe.rabbits)
     == 1 + @flights.sum(gain)
+  claim if @flights.is_empty() { @air.size == 1 }
+  claim every id, flight in @flights { follows_its_parent(flight.troupe, id, @flights) }
+  claim every airborne in @air { follows_its_parent(airborne.troupe, @flights.size, @flights) }
+  claim every id, flight in @flights {
+    @flights.count(it => it.troupe.parent == id) + @air.count(it => it.troupe.parent == id)
+      == troupes_let_out(flight)
+  }
+
+spec fn founder(act: Act) -> Troupe? {
+  if act.flights.is_empty() { act.air.first()?.troupe } else { act.flights[0].troupe }
+}
 
 // Each step takes one troupe out of the air, and puts back at most two, at the cost of a use.
 spec fn steps_left(act: Act) -> Int { 2 * act.charms.sum(charm => charm.uses_left) + act.air.size }
@@ -106,6 +139,11 @@ spec fn steps_left(act: Act) -> Int { 2 * act.charms.sum(charm => charm.uses_lef
 fn Act.step(edit self) {
   require not @air.is_empty()
   claim steps_left(self) < steps_left(old self) and identical(@hall, old @hall)
+  claim identical(founder(self), founder(old self))
+
+  // The flight that's about to end has no children yet.
+  prove @flights.count(it => it.troupe.parent == @flights.size) == 0
+  prove @air.count(it => it.troupe.parent == @flights.size) == 0
 
   next = @air.remove(first_to_stop(@air, @charms))
   troupe = next.troupe
@@ -123,12 +161,22 @@ fn Act.step(edit self) {
 // The troupes that come out of the hat which this flight went into.
 fn offspring(hall: [Hat], flight: Flight, parent: Size) -> List<Airborne> {
   claim result.size <= 2
+  claim every id: Size {
+    result.count(it => it.troupe.parent == id)
+      == if id == parent { troupes_let_out(flight) } else { 0 }
+  }
+
   claim if flight.visit is some(visit) {
     result.sum(it => it.troupe.rabbits) == visit.trick.troupes * visit.trick.each
   }
 
   claim every it in result {
     it.troupe.parent == parent and identical(it.troupe.arc.speed, flight.last_speed())
+  }
+
+  claim every it in result {
+    it.troupe.rabbits == flight.visit?.trick.each
+      and it.troupe.start == end_of(flight) + ticks_in_hat
   }
 
   Visit { hat, trick } = flight.visit else return []

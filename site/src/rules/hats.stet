@@ -19,6 +19,7 @@ pub type Trick {
   claim 0 <= @troupes <= 2 and @each >= 0 and (@troupes == 0) == (@each == 0)
   claim 0 <= @held_before <= 1 and 0 <= @held_after <= 1
   claim @rule == :pair or @held_before + @held_after == 0
+  claim (@troupes == 2) == (@rule == :double)
   // The printed rule is applied exactly.
   claim match @rule {
     :double => @troupes * @each == 2 * @entered
