@@ -68,12 +68,37 @@ spec fn keeps_its_speed(troupe: Troupe, flights: [Flight]) -> Bool {
   parent < flights.size and identical(troupe.arc.speed, flights[parent].last_speed())
 }
 
+// The troupe leaves the hat that `parent` went into, by way number `way`.
+spec fn takes_exit(troupe: Troupe, parent: Flight, way: Int, hall: [Hat]) -> Bool {
+  visit = parent.visit else return false
+  0 <= way < visit.trick.troupes
+    and visit.hat < hall.size
+    and identical(troupe.arc, hall[visit.hat].exit(parent.last_speed(), way, visit.trick.troupes))
+}
+
+spec fn starts_at_its_hat(troupe: Troupe, flights: [Flight], hall: [Hat]) -> Bool {
+  parent = troupe.parent else return true
+  parent < flights.size
+    and (takes_exit(troupe, flights[parent], 0, hall)
+      or takes_exit(troupe, flights[parent], 1, hall))
+}
+
 pub fn throw(hall: [Hat], arc: Arc) -> Cascade {
   claim terminates
   claim identical(result.flights[0].troupe, Troupe { rabbits: 1, arc, start: 0, parent: none })
   claim every flight in result.flights { obeys_its_hat(flight, hall) }
   claim every flight in result.flights { keeps_its_speed(flight.troupe, result.flights) }
   claim every at in 0..hall.size { result.flights.count(it => it.enters(at)) <= hall[at].uses }
+
+  // Each troupe comes out of the hat that its parent went into, and twins go one each way.
+  claim every flight in result.flights { starts_at_its_hat(flight.troupe, result.flights, hall) }
+  claim every id, flight in result.flights {
+    every way in 0..troupes_let_out(flight) {
+      result.flights.count(
+        it => it.troupe.parent == id and takes_exit(it.troupe, flight, way, hall)
+      ) > 0
+    }
+  }
 
   first = Troupe { rabbits: 1, arc, start: 0, parent: none }
   var act = Act {
@@ -127,6 +152,15 @@ type Act { hall: List<Hat>, charms: List<Charm>, flights: List<Flight>, air: Lis
     @flights.count(it => it.troupe.parent == id) + @air.count(it => it.troupe.parent == id)
       == troupes_let_out(flight)
   }
+  claim every flight in @flights { starts_at_its_hat(flight.troupe, @flights, @hall) }
+  claim every airborne in @air { starts_at_its_hat(airborne.troupe, @flights, @hall) }
+  claim every id, flight in @flights {
+    every way in 0..troupes_let_out(flight) {
+      @flights.count(it => it.troupe.parent == id and takes_exit(it.troupe, flight, way, @hall))
+          + @air.count(it => it.troupe.parent == id and takes_exit(it.troupe, flight, way, @hall))
+        > 0
+    }
+  }
 
 spec fn founder(act: Act) -> Troupe? {
   if act.flights.is_empty() { act.air.first()?.troupe } else { act.flights[0].troupe }
@@ -178,6 +212,8 @@ fn offspring(hall: [Hat], flight: Flight, parent: Size) -> List<Airborne> {
     it.troupe.rabbits == flight.visit?.trick.each
       and it.troupe.start == end_of(flight) + ticks_in_hat
   }
+
+  claim every way, it in result { takes_exit(it.troupe, flight, way, hall) }
 
   Visit { hat, trick } = flight.visit else return []
   start = flight.end() + ticks_in_hat

@@ -12,6 +12,8 @@ pub fn Hat.mouth(self) -> Point { @center + stage.heading(@tilt) * 22.0 }
 
 // The way out for troupe number `index` of `troupes`. Twins fan out to either side of the tilt.
 pub fn Hat.exit(self, speed: F64, index: Int, troupes: Int) -> Arc {
+  claim identical(result.from, @mouth()) and identical(result.speed, speed)
+
   fan = if troupes == 1 { 0.0 } else if index == 0 { -13.0 } else { 13.0 }
   Arc { from: @mouth(), heading: stage.heading(@tilt + fan), speed }
 }
