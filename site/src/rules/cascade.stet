@@ -1,6 +1,6 @@
 // All that follows from one throw. It's worked out in full at the start, and the stage, the family
 // tree and the examiner all read this one record.
-import ./hall { Hat, Touch, touches }
+import ./hall { Hat, Touch, are_the_touches, is_touch, touches }
 import ./hats { Charm, Trick }
 import ./stage { Arc, Point }
 
@@ -83,6 +83,16 @@ spec fn starts_at_its_hat(troupe: Troupe, flights: [Flight], hall: [Hat]) -> Boo
       or takes_exit(troupe, flights[parent], 1, hall))
 }
 
+// A flight ends where it touches the hat that takes it, or else on the floor.
+spec fn ends_on_its_arc(flight: Flight, hall: [Hat]) -> Bool {
+  visit = flight.visit else return flight.ticks == flight.troupe.arc.ticks_to_floor()
+  is_touch(Touch { hat: visit.hat, tick: flight.ticks }, hall, flight.troupe.arc)
+}
+
+spec fn flies_past(flight: Flight, touch: Touch, hall: [Hat]) -> Bool {
+  touch.tick < flight.ticks and is_touch(touch, hall, flight.troupe.arc)
+}
+
 pub fn throw(hall: [Hat], arc: Arc) -> Cascade {
   claim terminates
   claim identical(result.flights[0].troupe, Troupe { rabbits: 1, arc, start: 0, parent: none })
@@ -97,6 +107,16 @@ pub fn throw(hall: [Hat], arc: Arc) -> Cascade {
       result.flights.count(
         it => it.troupe.parent == id and takes_exit(it.troupe, flight, way, hall)
       ) > 0
+    }
+  }
+
+  // A hat only takes a troupe that touches it, and only lets one by if it's used up.
+  claim every flight in result.flights { ends_on_its_arc(flight, hall) }
+  claim every flight in result.flights {
+    every touch: Touch {
+      if flies_past(flight, touch, hall) {
+        result.flights.count(it => it.enters(touch.hat)) == hall[touch.hat].uses
+      }
     }
   }
 
@@ -148,10 +168,7 @@ type Act { hall: List<Hat>, charms: List<Charm>, flights: List<Flight>, air: Lis
   claim if @flights.is_empty() { @air.size == 1 }
   claim every id, flight in @flights { follows_its_parent(flight.troupe, id, @flights) }
   claim every airborne in @air { follows_its_parent(airborne.troupe, @flights.size, @flights) }
-  claim every id, flight in @flights {
-    @flights.count(it => it.troupe.parent == id) + @air.count(it => it.troupe.parent == id)
-      == troupes_let_out(flight)
-  }
+  claim every id, flight in @flights { child_count(id, @flights, @air) == troupes_let_out(flight) }
   claim every flight in @flights { starts_at_its_hat(flight.troupe, @flights, @hall) }
   claim every airborne in @air { starts_at_its_hat(airborne.troupe, @flights, @hall) }
   claim every id, flight in @flights {
@@ -161,6 +178,19 @@ type Act { hall: List<Hat>, charms: List<Charm>, flights: List<Flight>, air: Lis
         > 0
     }
   }
+  claim every airborne in @air {
+    are_the_touches(airborne.touches, @hall, airborne.troupe.arc)
+  }
+  claim every flight in @flights { ends_on_its_arc(flight, @hall) }
+  claim every flight in @flights {
+    every touch: Touch {
+      if flies_past(flight, touch, @hall) { @charms[touch.hat].uses_left == 0 }
+    }
+  }
+
+spec fn child_count(id: Size, flights: [Flight], air: [Airborne]) -> Int {
+  flights.count(it => it.troupe.parent == id) + air.count(it => it.troupe.parent == id)
+}
 
 spec fn founder(act: Act) -> Troupe? {
   if act.flights.is_empty() { act.air.first()?.troupe } else { act.flights[0].troupe }
@@ -176,8 +206,7 @@ fn Act.step(edit self) {
   claim identical(founder(self), founder(old self))
 
   // The flight that's about to end has no children yet.
-  prove @flights.count(it => it.troupe.parent == @flights.size) == 0
-  prove @air.count(it => it.troupe.parent == @flights.size) == 0
+  prove child_count(@flights.size, @flights, @air) == 0
 
   next = @air.remove(first_to_stop(@air, @charms))
   troupe = next.troupe
@@ -190,6 +219,13 @@ fn Act.step(edit self) {
   flight = Flight { troupe, ticks: touch.tick, visit: Visit { hat: touch.hat, trick } }
   @air.append(offspring(@hall, flight, @flights.size))
   @flights.push(flight)
+
+  // Only the flight that has just ended gains any.
+  prove every id: Size {
+    child_count(id, @flights, @air)
+      == child_count(id, old @flights, old @air)
+        + if id == old @flights.size { trick.troupes } else { 0 }
+  }
 }
 
 // The troupes that come out of the hat which this flight went into.
@@ -214,6 +250,7 @@ fn offspring(hall: [Hat], flight: Flight, parent: Size) -> List<Airborne> {
   }
 
   claim every way, it in result { takes_exit(it.troupe, flight, way, hall) }
+  claim every it in result { are_the_touches(it.touches, hall, it.troupe.arc) }
 
   Visit { hat, trick } = flight.visit else return []
   start = flight.end() + ticks_in_hat
