@@ -1,8 +1,10 @@
 // All that follows from one throw. It's worked out in full at the start, and the stage, the family
 // tree and the examiner all read this one record.
-import ./hall { Hat, Touch, are_the_touches, is_touch, touches }
+import ./hall { Hat, Touch, are_in_order, are_the_touches, is_touch, touches }
 import ./hats { Charm, Trick }
 import ./stage { Arc, Point }
+
+part proofs/cascade
 
 // How long a hat takes over its trick.
 pub const ticks_in_hat = 24
@@ -83,6 +85,16 @@ spec fn starts_at_its_hat(troupe: Troupe, flights: [Flight], hall: [Hat]) -> Boo
       or takes_exit(troupe, flights[parent], 1, hall))
 }
 
+spec fn every_exit_is_taken(flights: [Flight], hall: [Hat]) -> Bool {
+  every id, flight in flights {
+    every way in 0..troupes_let_out(flight) {
+      any child in flights {
+        child.troupe.parent == id and takes_exit(child.troupe, flight, way, hall)
+      }
+    }
+  }
+}
+
 // A flight ends where it touches the hat that takes it, or else on the floor.
 spec fn ends_on_its_arc(flight: Flight, hall: [Hat]) -> Bool {
   visit = flight.visit else return flight.ticks == flight.troupe.arc.ticks_to_floor()
@@ -102,13 +114,7 @@ pub fn throw(hall: [Hat], arc: Arc) -> Cascade {
 
   // Each troupe comes out of the hat that its parent went into, and twins go one each way.
   claim every flight in result.flights { starts_at_its_hat(flight.troupe, result.flights, hall) }
-  claim every id, flight in result.flights {
-    every way in 0..troupes_let_out(flight) {
-      result.flights.count(
-        it => it.troupe.parent == id and takes_exit(it.troupe, flight, way, hall)
-      ) > 0
-    }
-  }
+  claim every_exit_is_taken(result.flights, hall)
 
   // A hat only takes a troupe that touches it, and only lets one by if it's used up.
   claim every flight in result.flights { ends_on_its_arc(flight, hall) }
@@ -129,16 +135,19 @@ pub fn throw(hall: [Hat], arc: Arc) -> Cascade {
   }
 
   while not act.air.is_empty() {
-    invariant identical(founder(act), some(first))
+    invariant identical(founder(act.flights, act.air), some(first))
     decreases steps_left(act)
 
     act.step()
   }
 
+  proof no_exit_is_left(act.flights, act.air, hall)
+
   Cascade { total: act.flights.sum(flight => flight.landed()), flights: act.flights }
 }
 
-data Airborne { troupe: Troupe, touches: List<Touch> }
+type Airborne { troupe: Troupe, touches: List<Touch> }
+  claim are_in_order(@touches)
 
 fn take_off(hall: [Hat], troupe: Troupe) -> Airborne {
   Airborne { troupe, touches: touches(hall, troupe.arc) }
@@ -153,6 +162,18 @@ fn Airborne.next_stop(self, charms: [Charm]) -> Int {
   @troupe.start + (@next_touch(charms)?.tick else @troupe.arc.ticks_to_floor())
 }
 
+// The troupe flies on to the next hat that will take it, or else to the floor.
+fn Airborne.come_down(self, edit charms: List<Charm>) -> Flight {
+  claim comes_down_as(self, old charms, result) and is_charged_for(result, old charms, charms)
+  claim uses_left(charms) == uses_left(old charms) - Int(result.visit is not none)
+
+  touch = @next_touch(charms)
+    else return Flight { troupe: @troupe, ticks: @troupe.arc.ticks_to_floor(), visit: none }
+
+  trick = charms[touch.hat].perform(@troupe.rabbits)
+  Flight { troupe: @troupe, ticks: touch.tick, visit: Visit { hat: touch.hat, trick } }
+}
+
 // A cascade that's under way.
 type Act { hall: List<Hat>, charms: List<Charm>, flights: List<Flight>, air: List<Airborne> }
   claim @charms.size == @hall.size
@@ -165,77 +186,39 @@ type Act { hall: List<Hat>, charms: List<Charm>, flights: List<Flight>, air: Lis
   claim every airborne in @air { keeps_its_speed(airborne.troupe, @flights) }
   claim @flights.sum(it => it.landed()) + @air.sum(it => it.troupe.rabbits)
     == 1 + @flights.sum(gain)
-  claim if @flights.is_empty() { @air.size == 1 }
-  claim every id, flight in @flights { follows_its_parent(flight.troupe, id, @flights) }
-  claim every airborne in @air { follows_its_parent(airborne.troupe, @flights.size, @flights) }
-  claim every id, flight in @flights { child_count(id, @flights, @air) == troupes_let_out(flight) }
-  claim every flight in @flights { starts_at_its_hat(flight.troupe, @flights, @hall) }
-  claim every airborne in @air { starts_at_its_hat(airborne.troupe, @flights, @hall) }
-  claim every id, flight in @flights {
-    every way in 0..troupes_let_out(flight) {
-      @flights.count(it => it.troupe.parent == id and takes_exit(it.troupe, flight, way, @hall))
-          + @air.count(it => it.troupe.parent == id and takes_exit(it.troupe, flight, way, @hall))
-        > 0
-    }
-  }
   claim every airborne in @air {
     are_the_touches(airborne.touches, @hall, airborne.troupe.arc)
   }
-  claim every flight in @flights { ends_on_its_arc(flight, @hall) }
-  claim every flight in @flights {
-    every touch: Touch {
-      if flies_past(flight, touch, @hall) { @charms[touch.hat].uses_left == 0 }
-    }
-  }
+  claim branches_are_whole(@flights, @air)
+  claim exits_are_taken(@flights, @air, @hall)
+  claim only_spent_hats_are_passed(@flights, @charms, @hall)
 
-spec fn child_count(id: Size, flights: [Flight], air: [Airborne]) -> Int {
-  flights.count(it => it.troupe.parent == id) + air.count(it => it.troupe.parent == id)
-}
-
-spec fn founder(act: Act) -> Troupe? {
-  if act.flights.is_empty() { act.air.first()?.troupe } else { act.flights[0].troupe }
-}
+spec fn uses_left(charms: [Charm]) -> Int { charms.sum(charm => charm.uses_left) }
 
 // Each step takes one troupe out of the air, and puts back at most two, at the cost of a use.
-spec fn steps_left(act: Act) -> Int { 2 * act.charms.sum(charm => charm.uses_left) + act.air.size }
+spec fn steps_left(act: Act) -> Int { 2 * uses_left(act.charms) + act.air.size }
 
 // Ends the flight that's due to end first.
 fn Act.step(edit self) {
   require not @air.is_empty()
   claim steps_left(self) < steps_left(old self) and identical(@hall, old @hall)
-  claim identical(founder(self), founder(old self))
+  claim identical(founder(@flights, @air), founder(old @flights, old @air))
 
-  // The flight that's about to end has no children yet.
-  prove child_count(@flights.size, @flights, @air) == 0
+  at = first_to_stop(@air, @charms)
+  flight = @air.remove(at).come_down(edit @charms)
+  born = offspring(@hall, flight, @flights.size)
 
-  next = @air.remove(first_to_stop(@air, @charms))
-  troupe = next.troupe
-  touch = next.next_touch(@charms) else {
-    @flights.push(Flight { troupe, ticks: troupe.arc.ticks_to_floor(), visit: none })
-    return
-  }
+  proof branches_stay_whole(@flights, old @air, at, flight, born, @hall)
+  proof exits_stay_taken(@flights, old @air, at, flight, born, @hall)
+  proof passed_hats_stay_spent(@flights, (old @air)[at], flight, old @charms, @charms, @hall)
 
-  trick = @charms[touch.hat].perform(troupe.rabbits)
-  flight = Flight { troupe, ticks: touch.tick, visit: Visit { hat: touch.hat, trick } }
-  @air.append(offspring(@hall, flight, @flights.size))
+  @air.append(born)
   @flights.push(flight)
-
-  // Only the flight that has just ended gains any.
-  prove every id: Size {
-    child_count(id, @flights, @air)
-      == child_count(id, old @flights, old @air)
-        + if id == old @flights.size { trick.troupes } else { 0 }
-  }
 }
 
 // The troupes that come out of the hat which this flight went into.
 fn offspring(hall: [Hat], flight: Flight, parent: Size) -> List<Airborne> {
-  claim result.size <= 2
-  claim every id: Size {
-    result.count(it => it.troupe.parent == id)
-      == if id == parent { troupes_let_out(flight) } else { 0 }
-  }
-
+  claim result.size <= 2 and are_offspring(result, flight, parent, hall)
   claim if flight.visit is some(visit) {
     result.sum(it => it.troupe.rabbits) == visit.trick.troupes * visit.trick.each
   }
@@ -244,12 +227,6 @@ fn offspring(hall: [Hat], flight: Flight, parent: Size) -> List<Airborne> {
     it.troupe.parent == parent and identical(it.troupe.arc.speed, flight.last_speed())
   }
 
-  claim every it in result {
-    it.troupe.rabbits == flight.visit?.trick.each
-      and it.troupe.start == end_of(flight) + ticks_in_hat
-  }
-
-  claim every way, it in result { takes_exit(it.troupe, flight, way, hall) }
   claim every it in result { are_the_touches(it.touches, hall, it.troupe.arc) }
 
   Visit { hat, trick } = flight.visit else return []

@@ -35,21 +35,27 @@ pub spec fn is_touch(touch: Touch, hall: [Hat], arc: Arc) -> Bool {
     and not is_in_halo(hat, if tick == 1 { arc.from } else { arc.position(F64(tick - 1)) })
 }
 
-// These are all of the arc's touches and no others, earliest first.
+// These are all of the arc's touches and no others.
 pub spec fn are_the_touches(found: [Touch], hall: [Hat], arc: Arc) -> Bool {
+  opaque
+
   (every it in found { is_touch(it, hall, arc) })
     and (every it: Touch {
       if is_touch(it, hall, arc) { found.has(it) }
     })
-    and (every later in 0..found.size {
-      every earlier in 0..later { found[earlier].tick <= found[later].tick }
-    })
+}
+
+pub spec fn are_in_order(found: [Touch]) -> Bool {
+  every later in 0..found.size {
+    every earlier in 0..later { found[earlier].tick <= found[later].tick }
+  }
 }
 
 // Each time that the arc comes into a hat's reach from outside, earliest first.
 pub fn touches(hall: [Hat], arc: Arc) -> List<Touch> {
   claim every touch in result { touch.hat < hall.size }
   claim are_the_touches(result, hall, arc)
+  claim are_in_order(result)
 
   var found = List<Touch>(), before = arc.from
   for tick in 1..arc.ticks_to_floor() {
