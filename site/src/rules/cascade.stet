@@ -38,8 +38,15 @@ pub type Cascade { pub readonly flights: List<Flight>, pub readonly total: Int }
   claim every id, flight in @flights {
     @flights.count(it => it.troupe.parent == id) == troupes_let_out(flight)
   }
+  claim end_in_order(@flights)
 
 pub spec fn end_of(flight: Flight) -> Int { flight.troupe.start + flight.ticks }
+
+spec fn end_in_order(flights: [Flight]) -> Bool {
+  every later in 0..flights.size {
+    every earlier in 0..later { end_of(flights[earlier]) <= end_of(flights[later]) }
+  }
+}
 
 spec fn troupes_let_out(flight: Flight) -> Int { flight.visit?.trick.troupes else 0 }
 
@@ -105,6 +112,19 @@ spec fn flies_past(flight: Flight, touch: Touch, hall: [Hat]) -> Bool {
   touch.tick < flight.ticks and is_touch(touch, hall, flight.troupe.arc)
 }
 
+// Nobody who came later got into a hat that this flight went past.
+spec fn keeps_its_turn(flight: Flight, flights: [Flight], hall: [Hat]) -> Bool {
+  every touch: Touch {
+    if flies_past(flight, touch, hall) { none_enters_after(flight.troupe, touch, flights) }
+  }
+}
+
+spec fn none_enters_after(troupe: Troupe, touch: Touch, flights: [Flight]) -> Bool {
+  every other in flights {
+    if other.enters(touch.hat) { end_of(other) <= troupe.start + touch.tick }
+  }
+}
+
 pub fn throw(hall: [Hat], arc: Arc) -> Cascade {
   claim terminates
   claim identical(result.flights[0].troupe, Troupe { rabbits: 1, arc, start: 0, parent: none })
@@ -125,6 +145,8 @@ pub fn throw(hall: [Hat], arc: Arc) -> Cascade {
       }
     }
   }
+
+  claim every flight in result.flights { keeps_its_turn(flight, result.flights, hall) }
 
   first = Troupe { rabbits: 1, arc, start: 0, parent: none }
   var act = Act {
@@ -148,6 +170,7 @@ pub fn throw(hall: [Hat], arc: Arc) -> Cascade {
 
 type Airborne { troupe: Troupe, touches: List<Touch> }
   claim are_in_order(@touches)
+  claim every touch in @touches { 0 < touch.tick < @troupe.arc.ticks_to_floor() }
 
 fn take_off(hall: [Hat], troupe: Troupe) -> Airborne {
   Airborne { troupe, touches: touches(hall, troupe.arc) }
@@ -159,6 +182,8 @@ fn Airborne.next_touch(self, charms: [Charm]) -> Touch? {
 }
 
 fn Airborne.next_stop(self, charms: [Charm]) -> Int {
+  claim result == due(self, charms)
+
   @troupe.start + (@next_touch(charms)?.tick else @troupe.arc.ticks_to_floor())
 }
 
@@ -192,6 +217,8 @@ type Act { hall: List<Hat>, charms: List<Charm>, flights: List<Flight>, air: Lis
   claim branches_are_whole(@flights, @air)
   claim exits_are_taken(@flights, @air, @hall)
   claim only_spent_hats_are_passed(@flights, @charms, @hall)
+  claim nobody_is_overdue(@flights, @air, @charms)
+  claim turns_are_kept(@flights, @air, @hall)
 
 spec fn uses_left(charms: [Charm]) -> Int { charms.sum(charm => charm.uses_left) }
 
@@ -211,6 +238,9 @@ fn Act.step(edit self) {
   proof branches_stay_whole(@flights, old @air, at, flight, born, @hall)
   proof exits_stay_taken(@flights, old @air, at, flight, born, @hall)
   proof passed_hats_stay_spent(@flights, (old @air)[at], flight, old @charms, @charms, @hall)
+  proof first_due_leaves_none_overdue(old @air, at, old @charms)
+  proof time_moves_on(@flights, old @air, at, flight, born, old @charms, @charms, @hall)
+  proof turns_stay_kept(@flights, old @air, at, flight, born, old @charms, @charms, @hall)
 
   @air.append(born)
   @flights.push(flight)
@@ -242,6 +272,10 @@ fn offspring(hall: [Hat], flight: Flight, parent: Size) -> List<Airborne> {
 
 // In a tie, it's the troupe that has been in the air for longer.
 fn first_to_stop(air: [Airborne], charms: [Charm]) -> Int {
+  proved require air.size > 0
+  claim 0 <= result < air.size
+  claim every other in air { due(air[result], charms) <= due(other, charms) }
+
   var first = 0
   for index, other in air {
     if other.next_stop(charms) < air[first].next_stop(charms) { first = index }

@@ -4,6 +4,7 @@ part of cascade
 
 spec fn comes_down_as(airborne: Airborne, charms: [Charm], flight: Flight) -> Bool {
   identical(flight.troupe, airborne.troupe)
+    and end_of(flight) == due(airborne, charms)
     and (every touch in airborne.touches {
       touch.tick >= flight.ticks or is_spent(touch.hat, charms)
     })
@@ -159,4 +160,76 @@ proof fn passed_hats_stay_spent(
   require comes_down_as(airborne, before, flight) and is_charged_for(flight, before, after)
   require only_spent_hats_are_passed(flights, before, hall)
   claim only_spent_hats_are_passed(flights + [flight], after, hall)
+}
+
+// When this troupe's flight would end, if no other used up a hat first.
+spec fn due(airborne: Airborne, charms: [Charm]) -> Int {
+  open = airborne.touches.first_where(touch => not is_spent(touch.hat, charms))
+  airborne.troupe.start + (open?.tick else airborne.troupe.arc.ticks_to_floor())
+}
+
+// Before `time`, this troupe reaches neither the floor nor a hat that has a use left.
+spec fn is_aloft_until(time: Int, airborne: Airborne, charms: [Charm]) -> Bool {
+  time <= airborne.troupe.start + airborne.troupe.arc.ticks_to_floor()
+    and every touch in airborne.touches {
+      time <= airborne.troupe.start + touch.tick or is_spent(touch.hat, charms)
+    }
+}
+
+proof fn first_due_leaves_none_overdue(air: [Airborne], at: Int, charms: [Charm]) {
+  require 0 <= at < air.size and every other in air { due(air[at], charms) <= due(other, charms) }
+  claim every other in air { is_aloft_until(due(air[at], charms), other, charms) }
+}
+
+spec fn nobody_is_overdue(flights: [Flight], air: [Airborne], charms: [Charm]) -> Bool {
+  opaque
+
+  latest = flights.last() else return true
+  end_in_order(flights)
+    and every airborne in air { is_aloft_until(end_of(latest), airborne, charms) }
+}
+
+proof fn time_moves_on(
+  flights: [Flight],
+  air: [Airborne],
+  at: Int,
+  flight: Flight,
+  born: [Airborne],
+  before: [Charm],
+  after: [Charm],
+  hall: [Hat],
+) {
+  require 0 <= at < air.size and comes_down_as(air[at], before, flight)
+  require is_charged_for(flight, before, after) and are_offspring(born, flight, flights.size, hall)
+  require every other in air { is_aloft_until(end_of(flight), other, before) }
+  require nobody_is_overdue(flights, air, before)
+  claim every other in flights { end_of(other) <= end_of(flight) }
+  claim nobody_is_overdue(flights + [flight], air.without(at) + born, after)
+}
+
+spec fn turns_are_kept(flights: [Flight], air: [Airborne], hall: [Hat]) -> Bool {
+  opaque
+
+  (every flight in flights { keeps_its_turn(flight, flights, hall) }) and every airborne in air {
+    every touch in airborne.touches { none_enters_after(airborne.troupe, touch, flights) }
+  }
+}
+
+proof fn turns_stay_kept(
+  flights: [Flight],
+  air: [Airborne],
+  at: Int,
+  flight: Flight,
+  born: [Airborne],
+  before: [Charm],
+  after: [Charm],
+  hall: [Hat],
+) {
+  require 0 <= at < air.size and comes_down_as(air[at], before, flight)
+  require is_charged_for(flight, before, after) and are_offspring(born, flight, flights.size, hall)
+  require are_the_touches(air[at].touches, hall, air[at].troupe.arc)
+  require every other in air { is_aloft_until(end_of(flight), other, before) }
+  require every other in flights { end_of(other) <= end_of(flight) }
+  require only_spent_hats_are_passed(flights, before, hall) and turns_are_kept(flights, air, hall)
+  claim turns_are_kept(flights + [flight], air.without(at) + born, hall)
 }
