@@ -125,10 +125,28 @@ spec fn none_enters_after(troupe: Troupe, touch: Touch, flights: [Flight]) -> Bo
   }
 }
 
+// How many rabbits these flights have left waiting in a hat.
+spec fn waiting_in(hat: Int, flights: [Flight]) -> Int {
+  flights.sum(flight => match flight.visit {
+    some(visit) if visit.hat == hat => visit.trick.held_after - visit.trick.held_before
+    else => 0
+  })
+}
+
+// A troupe finds a partner in a hat if and only if earlier ones left it in that very hat.
+spec fn partners_wait(flights: [Flight]) -> Bool {
+  every id, flight in flights {
+    if flight.visit is some(visit) {
+      visit.trick.held_before == waiting_in(visit.hat, flights[..id])
+    }
+  }
+}
+
 pub fn throw(hall: [Hat], arc: Arc) -> Cascade {
   claim terminates
   claim identical(result.flights[0].troupe, Troupe { rabbits: 1, arc, start: 0, parent: none })
   claim every flight in result.flights { obeys_its_hat(flight, hall) }
+  claim partners_wait(result.flights)
   claim every flight in result.flights { keeps_its_speed(flight.troupe, result.flights) }
   claim every at in 0..hall.size { result.flights.count(it => it.enters(at)) <= hall[at].uses }
 
@@ -217,6 +235,7 @@ type Act { hall: List<Hat>, charms: List<Charm>, flights: List<Flight>, air: Lis
   claim branches_are_whole(@flights, @air)
   claim exits_are_taken(@flights, @air, @hall)
   claim only_spent_hats_are_passed(@flights, @charms, @hall)
+  claim hats_keep_their_guests(@flights, @charms)
   claim nobody_is_overdue(@flights, @air, @charms)
   claim turns_are_kept(@flights, @air, @hall)
 
@@ -238,6 +257,7 @@ fn Act.step(edit self) {
   proof branches_stay_whole(@flights, old @air, at, flight, born, @hall)
   proof exits_stay_taken(@flights, old @air, at, flight, born, @hall)
   proof passed_hats_stay_spent(@flights, (old @air)[at], flight, old @charms, @charms, @hall)
+  proof guests_stay(@flights, flight, old @charms, @charms)
   proof first_due_leaves_none_overdue(old @air, at, old @charms)
   proof time_moves_on(@flights, old @air, at, flight, born, old @charms, @charms, @hall)
   proof turns_stay_kept(@flights, old @air, at, flight, born, old @charms, @charms, @hall)

@@ -29,6 +29,8 @@ spec fn is_charged_for(flight: Flight, before: [Charm], after: [Charm]) -> Bool 
     and after[hat].uses_left == before[hat].uses_left - 1
     and trick.rule == before[hat].rule
     and trick.entered == flight.troupe.rabbits
+    and trick.held_before == before[hat].held
+    and trick.held_after == after[hat].held
 }
 
 spec fn are_offspring(born: [Airborne], flight: Flight, id: Int, hall: [Hat]) -> Bool {
@@ -160,6 +162,17 @@ proof fn passed_hats_stay_spent(
   require comes_down_as(airborne, before, flight) and is_charged_for(flight, before, after)
   require only_spent_hats_are_passed(flights, before, hall)
   claim only_spent_hats_are_passed(flights + [flight], after, hall)
+}
+
+spec fn hats_keep_their_guests(flights: [Flight], charms: [Charm]) -> Bool {
+  opaque
+
+  partners_wait(flights) and every hat, charm in charms { charm.held == waiting_in(hat, flights) }
+}
+
+proof fn guests_stay(flights: [Flight], flight: Flight, before: [Charm], after: [Charm]) {
+  require is_charged_for(flight, before, after) and hats_keep_their_guests(flights, before)
+  claim hats_keep_their_guests(flights + [flight], after)
 }
 
 // When this troupe's flight would end, if no other used up a hat first.
