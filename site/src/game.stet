@@ -27,22 +27,22 @@ pub var phase = Phase.aiming
 
 // The latest throw, and how many of its ticks have been shown.
 pub var cascade: Cascade? = none
-pub var clock = 0.0
-pub live tick = @clock.to_int_clamped()
+var clock = 0.0
+pub live tick = if @phase == :flying { @clock.to_int_clamped() } else { @last_tick }
 pub live throw_number = @sitting.throws.size + if @phase == :flying { 1 } else { 0 }
 
 // The line of descent that the player has picked out in the family tree.
 pub var lit_flights: List<Size> = []
 
 pub live scene = if @phase != :aiming and @cascade is some(thrown) {
-  scene_at(@exam.hall, thrown, @clock)
+  scene_at(@exam.hall, thrown, @tick, fraction: @clock - @clock.floor())
 } else {
   before_throw(@exam.hall)
 }
 
 pub live is_triumph = @phase == :review and @cascade?.total == @exam.target
 pub live can_ask_hint = @phase != :flying and @sitting.has_hint_left()
-live last_tick = @cascade.map(thrown => final_tick(thrown)) else 0.0
+live last_tick = @cascade.map(thrown => final_tick(thrown)) else 0
 
 pub fn open_paper(number: Int) {
   if number == @paper_number { return }
@@ -70,7 +70,6 @@ pub fn spring() {
 
 pub fn finish() {
   if @phase != :flying { return }
-  @clock = @last_tick
   @phase = :review
   @sitting.record(@aim)
 
@@ -97,6 +96,6 @@ task play {
     // A hidden tab gets no frames, and the show should wait for whoever left it.
     @clock += min(now - last_frame, 100.0) / 1000.0 * stage.ticks_per_second
     last_frame = now
-    if @clock >= @last_tick { finish() }
+    if @tick >= @last_tick { finish() }
   }
 }

@@ -39,6 +39,7 @@ pub type Cascade { pub readonly flights: List<Flight>, pub readonly total: Int }
     @flights.count(it => it.troupe.parent == id) == troupes_let_out(flight)
   }
   claim end_in_order(@flights)
+  claim partners_wait(@flights)
 
 pub spec fn end_of(flight: Flight) -> Int { flight.troupe.start + flight.ticks }
 
@@ -108,7 +109,7 @@ spec fn ends_on_its_arc(flight: Flight, hall: [Hat]) -> Bool {
   is_touch(Touch { hat: visit.hat, tick: flight.ticks }, hall, flight.troupe.arc)
 }
 
-spec fn flies_past(flight: Flight, touch: Touch, hall: [Hat]) -> Bool {
+pub spec fn flies_past(flight: Flight, touch: Touch, hall: [Hat]) -> Bool {
   touch.tick < flight.ticks and is_touch(touch, hall, flight.troupe.arc)
 }
 
@@ -126,7 +127,7 @@ spec fn none_enters_after(troupe: Troupe, touch: Touch, flights: [Flight]) -> Bo
 }
 
 // How many rabbits these flights have left waiting in a hat.
-spec fn waiting_in(hat: Int, flights: [Flight]) -> Int {
+pub spec fn waiting_in(hat: Int, flights: [Flight]) -> Int {
   flights.sum(flight => match flight.visit {
     some(visit) if visit.hat == hat => visit.trick.held_after - visit.trick.held_before
     else => 0
@@ -146,7 +147,6 @@ pub fn throw(hall: [Hat], arc: Arc) -> Cascade {
   claim terminates
   claim identical(result.flights[0].troupe, Troupe { rabbits: 1, arc, start: 0, parent: none })
   claim every flight in result.flights { obeys_its_hat(flight, hall) }
-  claim partners_wait(result.flights)
   claim every flight in result.flights { keeps_its_speed(flight.troupe, result.flights) }
   claim every at in 0..hall.size { result.flights.count(it => it.enters(at)) <= hall[at].uses }
 

@@ -23,7 +23,7 @@ test "a rabbit flies, is drawn into a hat, and comes out with its companion" {
   cascade = throw([hat], drop)
 
   // It touches the hat at tick 49, and the pair leaves at tick 73.
-  scenes = [40.0, 55.0, 65.0, 80.0].map(now => scene_at([hat], cascade, now))
+  scenes = [40, 55, 65, 80].map(tick => scene_at([hat], cascade, tick))
   expect scenes.map(scene => scene.flyers.sum(it => it.rabbits)) == [1, 1, 0, 2]
   expect scenes.map(scene => scene.hats[0].uses_left) == [1, 0, 0, 0]
   expect scenes.map(scene => scene.hats[0].is_busy) == [false, true, true, false]
