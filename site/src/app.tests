@@ -1,5 +1,8 @@
 import test_tabs { css, open_tab, wait }
-import ./playing { text_of, throw_at }
+import ./playing { take_aim, text_of, throw_at }
+import ./rules/aim { Aim }
+import ./rules/cascade { throw }
+import ./rules/hanging { hang_hats }
 import ./rules/papers
 
 with test_tabs
@@ -35,6 +38,33 @@ test "a throw plays out, fills the basket and uses up the hats that it went thro
   expect text_of(tab, ".basket .count") == "6 of 5" and tab.count(css(".basket .rabbit")) == 6
   expect tab.count(css(".hat.spent")) == 3 and tab.count(css(".pip.lit")) == 2
   expect tab.is_enabled("Angle")
+}
+
+test "on every paper, the basket, the verdict, the tree and each hat's dots tell of the same throw" {
+  set_time_limit(120s)
+  tab = open_tab("/")
+  tab.click("Turn sound off")
+  tab.set_frame_rate(10)
+  is_skipped = each(true, false)
+  for index, paper in papers.course {
+    hall = hang_hats(paper.hats, paper.seed)
+    cascade = throw(hall, Aim { angle: 58, power: 7 }.arc())
+    tab.click("Paper {index + 1}")
+    take_aim(tab, 58, 7)
+    tab.click("Spring!")
+    if is_skipped { tab.click("Skip") } else { wait(60s) }
+
+    expect text_of(tab, ".basket .count") == "{cascade.total} of {paper.wish}"
+    expect tab.count(css(".basket .rabbit")) == cascade.total
+    expect text_of(tab, ".speech").starts_with("“{cascade.total} rabbit")
+    expect text_of(tab, ".mark p").starts_with("Passed") == (cascade.total == paper.wish)
+    expect tab.texts(css(".family .size")) == cascade.flights.map(it => "{it.troupe.rabbits}")
+    for at, hat in hall {
+      pips = ".hat[transform='translate({hat.center.x} {hat.center.y})'] .pip"
+      expect tab.count(css(pips)) == hat.uses
+      expect tab.count(css("{pips}.lit")) == hat.uses - cascade.flights.count(it => it.enters(at))
+    }
+  }
 }
 
 test "aiming again empties the basket and restores the hats" {

@@ -2,6 +2,7 @@
 import storage
 import ./rules/aim { Aim }
 import ./rules/cascade { Cascade, throw }
+import ./rules/examiner { Trial }
 import ./rules/family { lineage }
 import ./rules/papers
 import ./rules/scene { before_throw, final_tick, scene_at }
@@ -43,6 +44,13 @@ pub live scene = if @phase != :aiming and @cascade is some(thrown) {
 pub live is_triumph = @phase == :review and @cascade?.total == @exam.target
 pub live can_ask_hint = @phase != :flying and @sitting.has_hint_left()
 live last_tick = @cascade.map(thrown => final_tick(thrown)) else 0
+
+// The rules are proved one at a time. These say that they're all given the same throw.
+tested claim if @phase == :review {
+  @sitting.throws.last() == Trial { aim: @aim, total: @scene.in_basket }
+}
+
+tested claim if @phase == :review { @is_triumph == (@scene.in_basket == @exam.target) }
 
 pub fn open_paper(number: Int) {
   if number == @paper_number { return }

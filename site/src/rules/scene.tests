@@ -29,3 +29,14 @@ test "a rabbit flies, is drawn into a hat, and comes out with its companion" {
   expect scenes.map(scene => scene.hats[0].is_busy) == [false, true, true, false]
   expect scenes[0].flyers[0].at.y.is_near(176.0, 1e-9)
 }
+
+test "between two ticks, a rabbit is partway along, and isn't counted until it's in the basket" {
+  drop = Arc { from: Point { x: 500.0, y: 0.0 }, heading: stage.heading(0.0), speed: 0.0 }
+  cascade = throw([], drop)
+  expect scene_at([], cascade, 40, fraction: 0.5).flyers[0].at.y.is_near(0.11 * 40.5 * 40.5, 1e-9)
+
+  // It lands at tick 74, one tick's run from the basket, and takes 16 more to set off.
+  expect final_tick(cascade) == 91
+  expect scene_at([], cascade, 82, fraction: 0.5).runners[0].progress == 0.5
+  expect scene_at([], cascade, 90, fraction: 0.99).in_basket == 0
+}

@@ -10,6 +10,9 @@ const small_numbers = [
 pub fn spelled(number: Int) -> Text { small_numbers.get(number) else "{number}" }
 
 pub fn verdict(total: Int, target: Int) -> Text {
+  claim result.ends_with("You pass!") == (total == target)
+  claim total == 0 or result.starts_with(total.with_noun("rabbit", "rabbits"))
+
   counted = total.with_noun("rabbit", "rabbits")
   match total - target {
     0 => "{counted}, to the whisker. You pass!"
