@@ -37,3 +37,19 @@ test "every flight has its own place, and a clear drop if it lands" (seed: Int, 
     }
   }
 }
+
+test "each rabbit that waits is fetched by one troupe, or else is in the ledger as waiting" (
+  seed: Int,
+  aim: Aim,
+) {
+  cascade = throw(hang_hats(paper(3).hats, seed), aim.arc())
+  members = family_of(cascade).members
+  waiters = members.filter(it => it.flight.visit?.trick.leaves_one_waiting() == true)
+  expect waiters.count(it => it.fetched_by is none) == ledger_of(cascade).waiting
+  for member in members {
+    visit = member.flight.visit else continue
+    fetched = members.filter(it => it.fetched_by == member.id)
+    expect fetched.size == Int(visit.trick.held_after < visit.trick.held_before)
+    expect fetched.all(it => it.id < member.id and it.flight.enters(visit.hat))
+  }
+}
