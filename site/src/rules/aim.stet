@@ -17,9 +17,19 @@ pub type Power = Int where 1 <= it <= most_power
 pub data Aim { angle: Angle, power: Power }
 
 pub fn every_aim() -> List<Aim> {
+  claim every aim: Aim { result.count_of(aim) == 1 }
+
   var aims = List<Aim>()
   for power in 1..=most_power {
-    for angle in lowest_angle..=highest_angle { aims.push(Aim { angle, power }) }
+    invariant every aim: Aim { aims.count_of(aim) == Int(aim.power < power) }
+
+    for angle in lowest_angle..=highest_angle {
+      invariant every aim: Aim {
+        aims.count_of(aim) == Int(aim.power < power or (aim.power == power and aim.angle < angle))
+      }
+
+      aims.push(Aim { angle, power })
+    }
   }
 
   aims
@@ -35,6 +45,11 @@ pub fn Aim.arc(self) -> Arc {
 
 // Neighbors differ by at most two degrees and one notch of power.
 pub fn Aim.is_next_to(self, other: Aim) -> Bool {
+  claim result
+    == (self != other
+      and @angle - 2 <= other.angle <= @angle + 2
+      and @power - 1 <= other.power <= @power + 1)
+
   (@angle - other.angle).abs() <= 2 and (@power - other.power).abs() <= 1 and self != other
 }
 

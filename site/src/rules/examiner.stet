@@ -21,6 +21,8 @@ pub type Exam {
 
 // The examiner throws with every aim, and asks for the steady total that's nearest to `wish`.
 pub fn Exam.new(hall: [Hat], wish: Int) -> Exam {
+  claim identical(result.hall[..], hall)
+  claim every aim: Aim { result.trials.map(trial => trial.aim).count_of(aim) == 1 }
   claim if any trial in result.trials { is_fair(trial, result.trials) } {
     is_fair(Trial { aim: result.answer, total: result.target }, result.trials)
   }
