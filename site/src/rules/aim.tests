@@ -21,3 +21,13 @@ test "an aim has fourteen neighbors, or five in a corner" {
 test "a nudge stops at the end of the scale" {
   expect Aim { angle: 83, power: 1 }.nudged(5, -1) == Aim { angle: 84, power: 1 }
 }
+
+test "every aim leaves the spring at its angle, and each notch of power is faster than the last" {
+  for aim in every_aim() {
+    arc = aim.arc()
+    step = arc.position(0.001) - stage.spring
+    expect (-step.y).atan2(step.x).to_degrees().is_near(F64(aim.angle), 0.001)
+    expect (step.length() / 0.001).is_near(arc.speed, 0.001)
+    if aim.power > 1 { expect arc.speed > aim.nudged(0, -1).arc().speed }
+  }
+}
