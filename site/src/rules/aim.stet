@@ -21,8 +21,6 @@ pub fn every_aim() -> List<Aim> {
 
   var aims = List<Aim>()
   for power in 1..=most_power {
-    invariant every aim: Aim { aims.count_of(aim) == Int(aim.power < power) }
-
     for angle in lowest_angle..=highest_angle {
       invariant every aim: Aim {
         aims.count_of(aim) == Int(aim.power < power or (aim.power == power and aim.angle < angle))

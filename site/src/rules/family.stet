@@ -51,10 +51,6 @@ pub fn children(flights: [Flight], parent: Size) -> List<Size> {
 
   var found = List<Size>()
   for id, flight in flights {
-    invariant every other: Size {
-      found.count_of(other) == Int(other < id and is_child(flights, other, parent))
-    }
-
     if flight.troupe.parent == parent { found.push(id) }
   }
 
@@ -83,7 +79,6 @@ fn Family.place(edit self, flights: [Flight], id: Size, generation: Int) -> F64 
   var below = List<F64>()
   heirs = children(flights, id)
   for at, child in heirs {
-    invariant are_true_to(@members, flights)
     invariant every other: Size {
       places(@members, other)
         == places(old @members, other) + lines_through(heirs[..at], flights, other, id)

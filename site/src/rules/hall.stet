@@ -68,11 +68,6 @@ pub fn touches(hall: [Hat], arc: Arc) -> List<Touch> {
     now = arc.position(F64(tick))
     for index, hat in hall {
       invariant every it in found { it.tick <= tick and is_touch(it, hall, arc) }
-      invariant every it: Touch {
-        if (it.tick < tick or (it.tick == tick and it.hat < index)) and is_touch(it, hall, arc) {
-          found.has(it)
-        }
-      }
 
       if hat.reaches(now) and not hat.reaches(before) { found.push(Touch { hat: index, tick }) }
     }

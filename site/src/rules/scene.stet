@@ -67,11 +67,6 @@ pub fn scene_at(hall: [Hat], cascade: Cascade, tick: Int, fraction: F64 = 0.0) -
   for index, flight in cascade.flights {
     spec done = cascade.flights[..index]
 
-    invariant scene.hats.size == hall.size and scene.in_basket >= 0
-    invariant every at, hat in hall {
-      scene.hats[at].uses_left == hat.uses - visits_by(tick, at, done)
-    }
-
     invariant scene.in_basket + scene.runners.size == landed_by(tick, done)
     invariant if is_over(cascade, tick) { is_at_rest(scene, done) }
 

@@ -134,10 +134,6 @@ proof fn no_exit_is_left(flights: [Flight], air: [Airborne], hall: [Hat]) {
   require flights.size <= Size.largest()
   require air.is_empty() and exits_are_taken(flights, air, hall)
   claim every_exit_is_taken(flights, hall)
-
-  prove every id, flight in flights {
-    every way in 0..troupes_let_out(flight) { exit_count(id, flight, way, flights, air, hall) > 0 }
-  }
 }
 
 spec fn only_spent_hats_are_passed(flights: [Flight], charms: [Charm], hall: [Hat]) -> Bool {

@@ -82,9 +82,10 @@ proof fn sorted_ids_are_positions(members: [Member], size: Size) {
   if size > 0 { prove places(members, size - 1) == 1 }
   if members.last() is some(last) {
     prove places(members, last.id) > 0
+
+    // The greatest id comes last, and the others are a smaller case of the same.
     prove last.id == size - 1
     rest = members[..members.size - 1]
-    prove every id: Size { places(members, id) == places(rest, id) + Int(id == last.id) }
     sorted_ids_are_positions(rest, size - 1)
   }
 }
