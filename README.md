@@ -37,37 +37,71 @@ Point at a troupe in the family tree to see the way it came.
 
 ## What's proved
 
-The claims are in site/src/rules, and hold for every hall and aim. They don't rule out a panic.
+The claims are in site/src/rules, and hold for every hall and aim.
 
-- Each hat does exactly the arithmetic of its rule, on the troupe that went in (hats, cascade).
-- No hat is used more often than its limit, and every cascade ends (cascade).
-- A troupe leaves a hat with the speed that's worked out for the one that went in (cascade).
-  Working out speeds and positions along an arc is only tested.
-- The count is the one rabbit, plus twins and companions, less those swallowed or left waiting
-  (cascade, ledger). Which term each rabbit goes under is only tested.
-- The number asked for is the result of an aim that the spring has, and it's steady whenever any
-  trial is (examiner). That the trials cover every aim, and which aims are neighbors, are only tested.
-- A paper is passed if and only if a recorded throw made the exact number. Later throws don't
-  change its mark, and the second hint gives an aim that passes (sitting).
-- Entering a mark keeps the better one, and changes no other paper's (transcript).
+A throw (hats, hall, cascade):
 
-## What's only tested
+- It starts with one rabbit, on the arc that it was given, and it always ends.
+- A hat takes just the troupes that come into its halo, in order of arrival, until it's used up.
+  It's never used more often than its limit.
+- Each hat does exactly the arithmetic of its rule, on the troupe that went in. A waiting rabbit
+  can only come out of the hat that it went into.
+- A troupe's children are just those that its hat let out, in number and in size. They start from
+  that hat, with the speed that's worked out for their parent, and twins take one exit each.
 
-- Which hats an arc touches, that hats serve troupes in order of arrival, and that a waiting rabbit
-  comes out of the hat that it went into.
-- The halls: the course asks for 5, 7, 8, 3, 24 and 13, each with at least 30 passing aims, and the
-  first 40 honors problems are steady.
-- How many stars a pass earns.
-- All that the page shows and does: the hats' signs and dots, the animation, the forecast, the
-  family tree, the notebook, the controls, saving, and the fit on a phone.
+What's worked out for the page to show (scene, words, family, ledger):
 
-Nothing checks how the sounds sound.
+- When the show is over, the basket has the total that's marked, nothing moves, and a hat holds a
+  rabbit just if one was left there. Until then the basket never has more, and each rabbit that has
+  landed is in it or running to it.
+- At every tick, a hat's dots are the uses that it has left. No troupe flies into a halo and past
+  its hat while a dot is lit.
+- The verdict ends in "You pass!" if and only if the count is exact, and it begins with that count
+  unless the basket is empty.
+- The family tree has every flight once, in the row below its parent. A line of descent goes from
+  the spring, parent by parent, to the troupe that was picked.
+- The count is the one rabbit, plus twins and companions, less those swallowed or left waiting.
+  Each of those terms is what its kind of hat added or took.
+
+Questions and marks (aim, examiner, sitting, transcript):
+
+- The examiner tries every aim once. The number asked for is the result of one of them, and it's
+  steady whenever any trial is.
+- A paper is passed if and only if a recorded throw made the exact number. The first pass earns the
+  stars that the rules above give, which are those that were on offer. Later throws and hints don't
+  change that mark.
+- Each hint takes one star off the offer, but never the last. The first gives the power of a
+  passing aim, and the second gives all of it.
+- Entering a mark keeps the better one, and changes no other paper's.
+
+## Where the proofs stop, and what's only tested
+
+- **Geometry.** The proofs take as given the arc that an aim makes, where a hat's mouth is and which
+  way its exits point, and an arc's positions, speeds and landing time. Those are tested, on every
+  throw of the six papers. A touch is looked for once a tick, so a rabbit can graze the rim of a
+  halo between two ticks.
+- **Panics.** No claim rules one out. Indexes, overflow and `require` lines are checked at run time
+  wherever the compiler can't prove them. A test works out every throw of the course, with its last
+  scene, its tree and its forecast.
+- **The game's state.** No proof says that game.stet gives the stage and the examiner the same
+  throw. Two `tested claim`s there check it after every event of every page test.
+- **Drawing.** No claim says what a view draws. Page tests read back the basket, the verdict, the
+  tree's troupes and each hat's dots after a throw on every paper. Others cover the animation, the
+  forecast, the tree in words, the notebook and its headings, the controls, saving, and the fit on
+  a phone.
+- **The tree's layout.** Its columns, and the line from a waiting rabbit to the troupe that fetched it.
+- **The halls.** The course asks for 5, 7, 8, 3, 24 and 13, each with at least 30 passing aims, and
+  the first 40 honors problems are steady.
+- **Progress.** When the diploma is earned, and which paper the page opens at.
+
+Nothing checks the colors, or how the sounds sound.
 
 ## The code
 
 site/src/rules has the rules, with no vars or views. A throw is worked out in full by
 `cascade.throw` and then played back, so the frame rate can't change the count. game.stet has the
-state, aiming.stet and keys.stet have the input, and site/src/views draws it all.
+state, aiming.stet and keys.stet have the input, and site/src/views draws it all. The longer
+proofs' lemmas are in site/src/rules/proofs.
 
 The page uses Stet's look, icons, dialog, tabs, tooltips, shortcuts, data_table, tree_view and
 zoomable. The pictured family tree is drawn by hand, since tree_view can't join two branches at a
