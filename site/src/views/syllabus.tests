@@ -79,6 +79,17 @@ test "a double click on Next paper buys no hint" {
   expect text_of(tab, ".mark p") == "Throw 1, for ★★★"
 }
 
+test "a double click on Sit for honors spends no throw" {
+  tab = open_tab("/")
+  tab.click("Paper 6")
+  throw_at(tab, 32, 7)
+  tab.click("Your diploma")
+  expect tab.bounding_box("Sit for honors").overlaps(tab.bounding_box(css("#stage")))
+  tab.double_click("Sit for honors")
+  tab.press("escape")
+  expect text_of(tab, ".paper, .mark p") == "Honors Problem 1 | Throw 1, for ★★★"
+}
+
 test "saved marks that can't be read give a fresh start" {
   tab = open_tab("/")
   tab.store(:local, "transcript", `{"best":[[1,2]]}`)
