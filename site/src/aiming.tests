@@ -1,5 +1,5 @@
-import test_tabs { BrowserTab, css, open_tab, wait }
-import ./playing { take_aim, text_of }
+import test_tabs { BoundingBox, BrowserTab, css, open_tab, wait }
+import ./playing { take_aim, text_of, throw_at }
 
 with test_tabs
 
@@ -45,6 +45,54 @@ test "a second finger doesn't aim or throw, and nor does a touch that's canceled
   expect aim_of(tab) == "60° | 6" and not is_flying(tab)
   tab.cancel_touch()
   expect aim_of(tab) == "45° | 7" and not is_flying(tab)
+}
+
+// Clicks or taps the middle of a part of the window, whatever is there by now.
+fn press_on(tab: BrowserTab, place: BoundingBox, by_finger: Bool) {
+  front = css(if tab.count(css("dialog")) > 0 { "dialog" } else { "html" })
+  origin = tab.bounding_box(front)
+  x = place.x + place.width / 2.0 - origin.x
+  y = place.y + place.height / 2.0 - origin.y
+  if by_finger {
+    tab.finger_down(front, x, y)
+    tab.finger_up()
+  } else {
+    tab.point_at(front, x, y)
+    tab.pointer_down()
+    tab.pointer_up()
+  }
+}
+
+test "however a dialog is closed, a double press stays off the stage, and a later press throws" {
+  set_time_limit(120s)
+  by_finger = each(false, true)
+  outside = css(".trousers")  // The student stands clear of both dialogs.
+  (opener, closer) = each(
+    ("How to play", "Back to the hall"),
+    ("How to play", outside),
+    ("Your diploma", "Close"),
+    ("Your diploma", "Sit for honors"),
+    ("Your diploma", outside),
+  )
+
+  tab = open_tab("/")
+  tab.click("Paper 6")
+  throw_at(tab, 32, 7)
+  tab.click(opener)
+  wait(1s)
+  tab.hover(css("dialog .primary"))  // This scrolls to the buttons.
+  place = tab.bounding_box(closer)
+  press_on(tab, place, by_finger)
+  expect tab.count(css("dialog")) == 0
+
+  aim = aim_of(tab)
+  wait(150ms)
+  press_on(tab, place, by_finger)
+  expect aim_of(tab) == aim and not is_flying(tab)
+
+  wait(600ms)
+  press_on(tab, place, by_finger)
+  expect is_flying(tab)
 }
 
 test "Space in the middle of a drag makes one throw" {
