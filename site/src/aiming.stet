@@ -9,7 +9,7 @@ pub data Drag { pointer: Int, aim_before: Aim, is_armed: Bool = false }
 pub var drag: Drag? = none
 
 pub fn press(event: PointerEvent) {
-  if event.button != 0 or game.phase == :flying { return }
+  if event.button != 0 or game.phase == :flying or hold_off.running { return }
 
   // A second finger mustn't take the aim from the first.
   if @drag is some(drag) and drag.pointer != event.id { return }
@@ -43,4 +43,19 @@ task end_drag_at_throw {
   run while game.phase == :flying
 
   @drag = none
+}
+
+// The first half of a double click or tap can close a dialog, and leave the stage under the second.
+task hold_off_after_dialog {
+  loop {
+    // Every press is outside this while a dialog is open, and none is at other times.
+    await Window.wait_for_press_outside("html:not(:has(dialog))")
+    hold_off()
+  }
+}
+
+action hold_off() {
+  restart if running
+
+  await sleep(500ms)
 }
