@@ -69,6 +69,14 @@ test "the notebook lists throws from the latest, and can aim as for any of them"
   expect text_of(tab, ".controls b") == "45° | 7"
 }
 
+test "Escape skips to the count after the notebook has been opened" {
+  tab = open_tab("/")
+  tab.click("Spring!")
+  tab.click("Notebook")
+  tab.press("escape")
+  expect text_of(tab, ".basket .count") == "6 of 5"
+}
+
 // A heading that's cut to "An…" still has all of its text, so only its layout gives it away.
 test "the notebook's headings and figures are shown whole, whichever column it's sorted by" {
   set_time_limit(120s)
