@@ -124,6 +124,30 @@ test "a slider keeps its arrow keys, and a button keeps Space" {
   expect not is_flying(tab)
 }
 
+test "wherever Tab can put the focus, Escape calls off a drag" {
+  set_time_limit(120s)
+  tab = open_tab("/")
+  tab.click("Turn sound off")
+  throw_at(tab, 45, 7)
+  tab.click(each("Family tree", "In words", "Notebook"))
+  tab.focus("Paper 6")
+
+  // This goes through the page as far as the last stop in the parchment.
+  var has_been_in_records = false
+  loop {
+    tab.press("tab")
+    is_in_records = tab.count(css(".records :focus")) > 0
+    if has_been_in_records and not is_in_records { break }
+    has_been_in_records = is_in_records
+
+    tab.finger_down(css("#stage"), 254.0, 334.0)
+    expect aim_of(tab) == "60° | 6"
+    tab.press("escape")
+    expect aim_of(tab) == "45° | 7"
+    tab.cancel_touch()
+  }
+}
+
 test "the forecast shows three generations, and the rabbit then follows it" {
   tab = open_tab("/")
   take_aim(tab, 45, 7)
