@@ -32,3 +32,9 @@ pub fn press(event: KeyEvent) {
 pub fn keep_space(event: KeyEvent) {
   if event.key == " " { event.stop_propagation() }
 }
+
+// This is for an element that holds tabs, trees or tables, which have their own uses for the arrows
+// and Space.
+pub fn keep_all_but_escape(event: KeyEvent) {
+  if event.key != "Escape" { event.stop_propagation() }
+}

@@ -1,6 +1,7 @@
 // The parchment beside the stage.
 import widgets/tabs
 import ../game
+import ../keys
 import ../rules/cascade { Cascade }
 import ../rules/hats { Rule }
 import ../rules/ledger { ledger_of }
@@ -20,8 +21,7 @@ live rules_in_hall = Rule.all.filter(rule => game.exam.hall.any(hat => hat.rule 
 pub view Records() {
   var sheet = Sheet.tree
 
-  // The parts in here have their own uses for the game's keys.
-  <section class="records light" aria-label="Records" on.keydown={event.stop_propagation()}>
+  <section class="records light" aria-label="Records" on.keydown={keys.keep_all_but_escape(event)}>
     <tabs.Tabs
       id="sheets"
       class="tabs"
