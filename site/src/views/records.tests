@@ -56,6 +56,16 @@ test "the tree in words tells of the left twin's line, and then of the right's" 
   expect tab.count(css(".spotlit")) == 3
 }
 
+test "on a phone, no line of a passing throw's story is cut short" {
+  tab = open_tab("/")
+  tab.resize(360, 740)
+  tab.click("Paper 5")
+  throw_at(tab, 57, 6)
+  tab.click("In words")
+  expect text_of(tab, ".sum > span").ends_with("= 24 in the basket")
+  expect not tab.overflows_horizontally(css(".story *"))
+}
+
 test "the notebook lists throws from the latest, and can aim as for any of them" {
   tab = open_tab("/")
   tab.click("Notebook")
