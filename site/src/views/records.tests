@@ -1,5 +1,10 @@
 import test_tabs { css, open_tab, role, wait }
 import ../playing { text_of, throw_at }
+import ../rules/aim { every_aim }
+import ../rules/cascade { throw }
+import ../rules/family { family_of }
+import ../rules/hanging { hang_hats }
+import ../rules/papers { paper }
 
 with test_tabs
 
@@ -64,6 +69,37 @@ test "on a phone, no line of a passing throw's story is cut short" {
   tab.click("In words")
   expect text_of(tab, ".sum > span").ends_with("= 24 in the basket")
   expect not tab.overflows_horizontally(css(".story *"))
+}
+
+// Paper 36 has the longest line of descent in the first thousand, at 19 generations.
+test "every line of a paper's deepest story is shown whole, in a window of any width" {
+  set_time_limit(120s)
+  number = each(3, 4, 5, 6, 36)
+  hall = hang_hats(paper(number).hats, paper(number).seed)
+  deepest = every_aim().max_by(aim => family_of(throw(hall, aim.arc())).generations)
+    else panic("there are no aims")
+
+  tab = open_tab("/")
+  passed = List.filled_by(number - 1, index => "[{index + 1},3]").join(",")
+  tab.store(:local, "transcript", "\{\"best\":[{passed}]}")
+  tab.reload()
+  expect text_of(tab, ".paper") == paper(number).title
+  throw_at(tab, deepest.angle, deepest.power)
+  tab.click("In words")
+
+  for (width, height) in [(1280, 800), (1024, 768), (360, 740)] {
+    tab.resize(width, height)
+
+    // Only the rows that are near the screen are drawn.
+    for key in ["home", "end"] {
+      tab.press_in(css(".story"), key)
+      expect not tab.overflows_horizontally(css(".story, .story *"))
+      labels = tab.bounding_boxes(css(".story .tree-label"))
+      for at, row in tab.bounding_boxes(role(:treeitem)) {
+        expect row.y <= labels[at].y and labels[at].y + labels[at].height <= row.y + row.height
+      }
+    }
+  }
 }
 
 test "the notebook lists throws from the latest, and can aim as for any of them" {
