@@ -22,6 +22,10 @@ h2, h3 { font-family: var(--font-heading); }
 .records th { background: #f1e4c6; }
 .records :is(th, td) { padding-inline: 0 0.375rem; }
 
+/* A story can be twenty generations deep, so its indents take half the width at most, and lines wrap. */
+.story .tree-arrow { width: auto; padding-inline-start: calc(0.375rem + var(--depth) * 2.5cqw); }
+.story .tree-label { overflow: visible; line-height: 0.95; white-space: normal; }
+
 /* Each kind of hat keeps its colors wherever it's shown. */
 .rule-double { --silk: #6d3fb5; --glow: #cfb0ff; }
 .rule-companion { --silk: #17724f; --glow: #84e3b0; }
