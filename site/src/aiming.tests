@@ -105,6 +105,14 @@ test "Space in the middle of a drag makes one throw" {
   expect not is_flying(tab)
 }
 
+test "a drag that began on one paper throws nothing on the next" {
+  tab = open_tab("/")
+  begin_drag(tab)
+  tab.press_in("Paper 2", "enter")
+  tab.pointer_up()
+  expect text_of(tab, ".paper") == "The Hungry Hat" and not is_flying(tab)
+}
+
 test "the arrow keys aim, but not once the rabbit has gone" {
   tab = open_tab("/")
   for key in ["up", "up", "up", "down", "left", "left", "right"] { tab.press(key) }
