@@ -113,6 +113,19 @@ test "a drag that began on one paper throws nothing on the next" {
   expect text_of(tab, ".paper") == "The Hungry Hat" and not is_flying(tab)
 }
 
+test "however a paper is opened in mid-drag, and however the drag ends, the paper starts afresh" {
+  set_time_limit(120s)
+  tab = open_tab("/")
+  tab.store(:local, "transcript", `{"best":[[6,3]]}`)
+  throw_at(tab, 60, 6)
+  tab.finger_down(css("#stage"), 400.0, 400.0)
+  tab.press_in(each("Paper 2", "Next paper", "Honors"), "enter")
+  tab.finger_move(css("#stage"), 300.0, 300.0)
+  if each(true, false) { tab.finger_up() } else { tab.cancel_touch() }
+  expect text_of(tab, ".paper") != "Elementary Multiplication"
+  expect aim_of(tab) == "45° | 7" and not is_flying(tab)
+}
+
 test "the arrow keys aim, but not once the rabbit has gone" {
   tab = open_tab("/")
   for key in ["up", "up", "up", "down", "left", "left", "right"] { tab.press(key) }
