@@ -45,6 +45,13 @@ task end_drag_at_throw {
   @drag = none
 }
 
+// Nor may it throw on a paper that a key has opened since.
+task end_drag_at_new_paper {
+  restart on game.paper_number
+
+  @drag = none
+}
+
 // The first half of a double click or tap can close a dialog, and leave the stage under the second.
 task hold_off_after_dialog {
   loop {
