@@ -19,8 +19,9 @@ Point at a troupe in the family tree to see the way it came.
 
 ## The rules
 
-- Rabbits that fly together are a *troupe*. A hat draws in any troupe that touches its halo, and
-  sends rabbits out the way it leans, as fast as they came in. All who land run to the basket.
+- Rabbits that fly together are a *troupe*. A hat draws in any troupe whose middle comes into its
+  halo, and sends rabbits out the way it leans, as fast as they came in. All who land run to the
+  basket.
 - **×2** sends out the troupe and its twin, **+1** adds one rabbit, and **−1** swallows one.
   **pair** lets rabbits out only in pairs. An odd one waits, and leaves with the troupe that brings
   its partner, at that troupe's speed. If none comes, it isn't counted.

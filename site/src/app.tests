@@ -2,6 +2,7 @@ import test_tabs { css, open_tab, wait }
 import ./playing { take_aim, text_of, throw_at }
 import ./rules/aim { Aim }
 import ./rules/cascade { throw }
+import ./rules/hall { reach }
 import ./rules/hanging { hang_hats }
 import ./rules/papers
 
@@ -21,6 +22,10 @@ test "each hat is drawn where it hangs, and leans the way that it throws" {
     expect tab.attribute(css(drawn), "transform") == "rotate({hat.tilt})"
     expect text_of(tab, drawn) == hat.rule.sign
   }
+}
+
+test "each halo is drawn as wide as its hat reaches" {
+  expect open_tab("/").count(css(".hat .halo[r='{reach}']")) == 5
 }
 
 // The opening aim goes through +1 and then ×2, and both twins go through another +1.

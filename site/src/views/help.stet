@@ -28,8 +28,9 @@ view Help(on.close) {
       "three flights ahead."
     </p>
     <p>
-      "Rabbits that fly together are a troupe. A hat draws in any troupe that touches its halo, "
-      "and they fly out the way it leans, as fast as they came in. All who land run to the basket."
+      "Rabbits that fly together are a troupe. A hat draws in any troupe whose middle comes into "
+      "its halo, and they fly out the way it leans, as fast as they came in. All who land run to "
+      "the basket."
     </p>
     <Legend rules={Rule.all}/>
     <p>
