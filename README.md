@@ -11,6 +11,25 @@ It's written in Stet, whose pages are experimental. It has only been tried in Ch
     stet test --thorough --scripts   # runs the tests, some of which need Chromium
     stet release                     # writes the site to site/dist
 
+## Questions for the owner
+
+SPEC.md doesn't settle these.
+
+1. **Should a paper remember its throws and hints?** Leaving it or reloading forgets them, with no
+   warning, so the notebook is lost. It also makes stars free: take both hints, open another paper,
+   come back and pass for three. Saving each unfinished sitting would mend both.
+2. **Should a hat catch a troupe that only brushes it?** Just the middle counts, but a troupe is
+   drawn as a wheel. On paper 5, at 27° and power 8, five rabbits cover half of a lit hat and fly
+   on. A wider catch would change the totals, and the six halls would need picking again.
+3. **Should a hat take back a troupe that never left its halo?** It doesn't, so a very slow one
+   drops through a lit hat, as on Honors Problem 3 at 84° and power 4. No throw in the course does.
+4. **Should a waiting rabbit keep its own speed?** SPEC.md says that rabbits fly out at the speed
+   they entered, and this one leaves at its partner's. Otherwise a pair would fly apart.
+5. **Should the diploma be shown again?** It stays earned, but after leaving the sixth paper it can
+   only be seen by passing that again. Nor is there a way back to an honors problem that's passed.
+6. **Should a click without a drag throw?** It does, and so does a swipe over the stage that was
+   meant to scroll a phone. The alternative is that a click only aims.
+
 ## Playing
 
 Drag on the stage to aim, and let go. Or use the sliders, or the arrow keys and Space. Dotted lines
@@ -43,8 +62,8 @@ The claims are in site/src/rules, and hold for every hall and aim.
 A throw (hats, hall, cascade):
 
 - It starts with one rabbit, on the arc that it was given, and it always ends.
-- A hat takes just the troupes that come into its halo, in order of arrival, until it's used up.
-  It's never used more often than its limit.
+- A hat takes just the troupes whose middle comes into its halo from outside, in order of arrival,
+  until it's used up. It's never used more often than its limit.
 - Each hat does exactly the arithmetic of its rule, on the troupe that went in. A waiting rabbit
   can only come out of the hat that it went into.
 - A troupe's children are just those that its hat let out, in number and in size. They start from
@@ -55,8 +74,8 @@ What's worked out for the page to show (scene, words, family, ledger):
 - When the show is over, the basket has the total that's marked, nothing moves, and a hat holds a
   rabbit just if one was left there. Until then the basket never has more, and each rabbit that has
   landed is in it or running to it.
-- At every tick, a hat's dots are the uses that it has left. No troupe flies into a halo and past
-  its hat while a dot is lit.
+- At every tick, a hat's dots are the uses that it has left. No troupe's middle flies into a halo
+  and past its hat while a dot is lit.
 - The verdict ends in "You pass!" if and only if the count is exact, and it begins with that count
   unless the basket is empty.
 - The family tree has every flight once, in the row below its parent. A line of descent goes from
@@ -64,7 +83,8 @@ What's worked out for the page to show (scene, words, family, ledger):
 - The count is the one rabbit, plus twins and companions, less those swallowed or left waiting.
   Each of those terms is what its kind of hat added or took.
 
-Questions and marks (aim, examiner, sitting, transcript):
+Questions and marks (aim, examiner, sitting, transcript). Throws and hints are counted from when the
+paper was last opened:
 
 - The examiner tries every aim once. The number asked for is the result of one of them, and it's
   steady whenever any trial is.
@@ -79,17 +99,19 @@ Questions and marks (aim, examiner, sitting, transcript):
 
 - **Geometry.** The proofs take as given the arc that an aim makes, where a hat's mouth is and which
   way its exits point, and an arc's positions, speeds and landing time. Those are tested, on every
-  throw of the six papers. A touch is looked for once a tick, so a rabbit can graze the rim of a
-  halo between two ticks.
+  throw of the six papers. A touch is looked for once a tick, so a troupe's middle can graze the rim
+  of a halo between two ticks. In the course, that's never by as much as a hundredth of its radius.
+- **The middle of the show.** Which troupes are in the air and where, and which hats are busy or
+  hold a rabbit, until the show is over.
 - **Panics.** No claim rules one out. Indexes, overflow and `require` lines are checked at run time
   wherever the compiler can't prove them. A test works out every throw of the course, with its last
   scene, its tree and its forecast.
 - **The game's state.** No proof says that game.stet gives the stage and the examiner the same
   throw. Two `tested claim`s there check it after every event of every page test.
 - **Drawing.** No claim says what a view draws. Page tests read back the basket, the verdict, the
-  tree's troupes and each hat's dots after a throw on every paper. Others cover the animation, the
-  forecast, the tree in words, the notebook and its headings, the controls, saving, and the fit on
-  a phone.
+  tree's troupes and each hat's dots after a throw on every paper. Others cover the hats' signs and
+  halos, the animation, the forecast, the tree in words, the notebook and its headings, the
+  controls, saving, and the fit on a phone.
 - **The tree's layout.** Its columns, and the line from a waiting rabbit to the troupe that fetched it.
 - **The halls.** The course asks for 5, 7, 8, 3, 24 and 13, each with at least 30 passing aims, and
   the first 40 honors problems are steady.
