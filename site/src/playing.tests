@@ -14,3 +14,15 @@ pub fn throw_at(tab: BrowserTab, angle: Int, power: Int) {
 }
 
 pub fn text_of(tab: BrowserTab, selector: Str) -> Text { tab.texts(css(selector)).join(" | ") }
+
+// What the desk says has been earned, or is on offer.
+pub fn mark_of(tab: BrowserTab) -> Text { text_of(tab, ".mark p") }
+
+// The stars in the row of papers.
+pub fn marks_of(tab: BrowserTab) -> List<Text> { tab.texts(css("nav .stars")) }
+
+// Opens the notebook, and reads each throw's number, angle, power and total, from the first throw.
+pub fn notebook_of(tab: BrowserTab) -> List<Text> {
+  tab.click("Notebook")
+  tab.texts(css(".notebook tbody tr:has(button)")).reversed()
+}
