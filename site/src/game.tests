@@ -1,4 +1,4 @@
-import test_tabs { open_tab }
+import test_tabs { BrowserTab, css, open_blank_tab, open_tab }
 import ./playing { mark_of, marks_of, notebook_of, text_of, throw_at }
 
 with test_tabs
@@ -54,4 +54,101 @@ test "a mark from before sittings were kept stays, and its paper opens as passed
   throw_at(tab, 54, 9)
   expect notebook_of(tab) == ["1 54° 9 8"]
   expect mark_of(tab) == "Passed ★★☆" and marks_of(tab)[2] == "★★☆"
+}
+
+// The opening aim misses on each of these, and makes `missed`. Paper 6 has a mark from before.
+table ModelPaper | number: Int | angle: Int | power: Int | target: Int | missed: Int
+    | old_mark: Int {
+  first  | 1 | 60 | 6 | 5  | 6  | 0
+  second | 2 | 75 | 6 | 7  | 8  | 0
+  last   | 6 | 32 | 7 | 13 | 10 | 2
+}
+
+type Deed = miss | pass | hint
+type Step = act(Deed) | open(ModelPaper) | reload | change_tabs
+type Steps = List<Step> where it.size <= 24
+
+// The model is just the list of all that's been done on a paper, in either tab.
+fn stars_after(deeds: [Deed]) -> Int {
+  number = deeds.count(it => it != :hint) + 1
+  max(1, 3 - Int(number > 3) - Int(number > 8) - deeds.count(it => it == :hint))
+}
+
+fn earned(sat: ModelPaper, deeds: [Deed]) -> Int {
+  if sat.old_mark > 0 { return sat.old_mark }
+  stars_after(deeds[..deeds.find(:pass) else return 0])
+}
+
+fn starred(count: Int) -> Text { "★".repeat(count) + "☆".repeat(3 - count) }
+
+fn expect_marks(tab: BrowserTab, sat: ModelPaper, deeds: [List<Deed>]) {
+  for other in ModelPaper.all {
+    expect marks_of(tab)[other.number - 1] == starred(earned(other, deeds[Int(other)]))
+  }
+
+  done = deeds[Int(sat)]
+  expect mark_of(tab) == match earned(sat, done) {
+    0 => "Throw {done.count(it => it != :hint) + 1}, for {starred(stars_after(done))}"
+    mark => "Passed {starred(mark)}"
+  }
+}
+
+// Checks both tabs' marks after each step, and returns what has been done on each paper.
+fn play_in_two_tabs(steps: [Step]) -> List<List<Deed>> {
+  tabs = [open_blank_tab(), open_blank_tab()]
+  tabs[0].store(:local, "muted", "true")
+  tabs[0].store(:local, "transcript", `{"best":[[6,2]]}`)
+  for tab in tabs { tab.visit("/") }
+
+  var deeds = List.filled(3, List<Deed>()), open = [ModelPaper.first; 2], front = 0
+  for step in steps {
+    (tab, sat) = (tabs[front], open[front])
+    edit done = deeds[Int(sat)]
+    match step {
+      :act(:hint) => if earned(sat, done) == 0 and done.count(it => it == :hint) < 2 {
+        tab.press_in(css(".mark button"), "enter")
+        done.push(:hint)
+      }
+      :act(deed) => {
+        if deed == :pass { throw_at(tab, sat.angle, sat.power) } else { throw_at(tab, 45, 7) }
+        done.push(deed)
+      }
+      :open(next) => {
+        tab.click("Paper {next.number}")
+        open[front] = next
+      }
+      :reload => {
+        tab.reload()
+        tab.click("Paper {sat.number}")
+      }
+      :change_tabs => front = 1 - front
+    }
+
+    for at, either in tabs { expect_marks(either, open[at], deeds) }
+  }
+
+  deeds
+}
+
+test "two tabs always show what all the throws and hints on a paper have earned" (steps: Steps) {
+  set_time_limit(120s)
+  _ = play_in_two_tabs(steps)
+}
+
+// This is apart from the last, since a notebook needs Chromium, where far fewer inputs are tried.
+test "every throw is in its own paper's notebook, just once" (steps: Steps) {
+  set_time_limit(120s)
+  deeds = play_in_two_tabs(steps)
+  tab = open_tab("/")
+  for sat in ModelPaper.all {
+    var rows = List<Text>()
+    for deed in deeds[Int(sat)] {
+      number = rows.size + 1
+      if deed == :miss { rows.push("{number} 45° 7 {sat.missed}") }
+      if deed == :pass { rows.push("{number} {sat.angle}° {sat.power} {sat.target}") }
+    }
+
+    tab.click("Paper {sat.number}")
+    expect notebook_of(tab) == rows
+  }
 }
