@@ -8,14 +8,14 @@ import ./rules/papers
 import ./rules/scene { before_throw, final_tick, scene_at }
 import ./rules/sitting { Sitting }
 import ./rules/stage
-import ./rules/transcript { Transcript }
+import ./rules/transcript { OldMarks }
 
 // In review, the stage stays as the last throw left it, until the player aims again.
 pub type Phase = aiming | flying | review
 
 const opening_aim = Aim { angle: 45, power: 7 }
 
-live saved = storage.slot("transcript", Transcript {})
+live saved = storage.slot("transcript", OldMarks {})
 pub live transcript = @saved.value
 
 pub var paper_number = @transcript.first_unpassed()
