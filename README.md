@@ -11,25 +11,6 @@ It's written in Stet, whose pages are experimental. It has only been tried in Ch
     stet test --thorough --scripts   # runs the tests, some of which need Chromium
     stet release                     # writes the site to site/dist
 
-## Questions for the owner
-
-SPEC.md doesn't settle these.
-
-1. **Should a paper remember its throws and hints?** Leaving it or reloading forgets them, with no
-   warning, so the notebook is lost. It also makes stars free: take both hints, open another paper,
-   come back and pass for three. Saving each unfinished sitting would mend both.
-2. **Should a hat catch a troupe that only brushes it?** Just the middle counts, but a troupe is
-   drawn as a wheel. On paper 5, at 27° and power 8, five rabbits cover half of a lit hat and fly
-   on. A wider catch would change the totals, and the six halls would need picking again.
-3. **Should a hat take back a troupe that never left its halo?** It doesn't, so a very slow one
-   drops through a lit hat, as on Honors Problem 3 at 84° and power 4. No throw in the course does.
-4. **Should a waiting rabbit keep its own speed?** SPEC.md says that rabbits fly out at the speed
-   they entered, and this one leaves at its partner's. Otherwise a pair would fly apart.
-5. **Should the diploma be shown again?** It stays earned, but after leaving the sixth paper it can
-   only be seen by passing that again. Nor is there a way back to an honors problem that's passed.
-6. **Should a click without a drag throw?** It does, and so does a swipe over the stage that was
-   meant to scroll a phone. The alternative is that a click only aims.
-
 ## Playing
 
 Drag on the stage to aim, and let go. Or use the sliders, or the arrow keys and Space. Dotted lines
@@ -41,6 +22,8 @@ Point at a troupe in the family tree to see the way it came.
 - Rabbits that fly together are a *troupe*. A hat draws in any troupe whose middle comes into its
   halo, and sends rabbits out the way it leans, as fast as they came in. All who land run to the
   basket.
+- A hat catches only a troupe's middle, which is looked for once a tick, so a wheel of rabbits can
+  brush a hat and fly on. It doesn't take back a troupe that never left its halo.
 - **×2** sends out the troupe and its twin, **+1** adds one rabbit, and **−1** swallows one.
   **pair** lets rabbits out only in pairs. An odd one waits, and leaves with the troupe that brings
   its partner, at that troupe's speed. If none comes, it isn't counted.
@@ -51,9 +34,13 @@ Point at a troupe in the family tree to see the way it came.
   one notch of power.
 - A pass earns three stars within three throws, two within eight, and one after that. Each of the
   two hints costs a star, but never the last.
-- The six papers can be sat in any order, and passing the sixth earns the diploma. The browser
-  keeps each paper's best mark. Leaving a paper or reloading forgets its throws and hints, and the
-  page opens at the first paper that hasn't been passed.
+- Each paper, honors problems included, has one sitting for good. The browser keeps its throws and
+  hints, and those made in two tabs add up. It reopens at 45° and power 7, and the examiner repeats
+  the last hint bought.
+- The first pass fixes the mark. Later throws go in the notebook, and change no mark. A mark that
+  was saved before throws were kept stays, and its paper opens as passed with an empty notebook.
+- The six papers can be sat in any order, and passing the sixth earns the diploma. The page opens at
+  the first paper that hasn't been passed.
 
 ## What's proved
 
@@ -83,17 +70,19 @@ What's worked out for the page to show (scene, words, family, ledger):
 - The count is the one rabbit, plus twins and companions, less those swallowed or left waiting.
   Each of those terms is what its kind of hat added or took.
 
-Questions and marks (aim, examiner, sitting, transcript). Throws and hints are counted from when the
-paper was last opened:
+Questions and marks (aim, examiner, sitting, transcript):
 
 - The examiner tries every aim once. The number asked for is the result of one of them, and it's
   steady whenever any trial is.
-- A paper is passed if and only if a recorded throw made the exact number. The first pass earns the
-  stars that the rules above give, which are those that were on offer. Later throws and hints don't
-  change that mark.
+- Recording a throw adds one line to its paper's notebook, with the total that it makes in the hall
+  that's given. It passes an unpassed paper if and only if that's the exact number.
+- The first pass earns the stars that the rules above give for all the throws and hints in the
+  sitting, which are those that were on offer.
+- No method of the transcript changes a mark, or takes back a throw or a hint. A throw or a hint
+  changes no other paper, and an old mark goes only to a paper that has none.
 - Each hint takes one star off the offer, but never the last. The first gives the power of a
   passing aim, and the second gives all of it.
-- Entering a mark keeps the better one, and changes no other paper's.
+- The text that's saved reads back as the same transcript.
 
 ## Where the proofs stop, and what's only tested
 
@@ -108,6 +97,11 @@ paper was last opened:
   scene, its tree and its forecast.
 - **The game's state.** No proof says that game.stet gives the stage and the examiner the same
   throw. Two `tested claim`s there check it after every event of every page test.
+- **Saving.** No proof says that game.stet saves each throw and hint once, under the right paper.
+  Tests play drawn mixes of throws, hints, papers and reloads in two tabs, and compare the marks and
+  notebooks with a model. A browser has no lock on its storage, so of two saves that different tabs
+  make within a few milliseconds, one could be lost. If storage is full, the page says so, and keeps
+  the sitting until it's closed or there's room.
 - **Drawing.** No claim says what a view draws. Page tests read back the basket, the verdict, the
   tree's troupes and each hat's dots after a throw on every paper. Others cover the hats' signs and
   halos, the animation, the forecast, the tree in words, the notebook and its headings, the

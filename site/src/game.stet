@@ -6,31 +6,37 @@ import ./rules/examiner { Trial }
 import ./rules/family { lineage }
 import ./rules/papers
 import ./rules/scene { before_throw, final_tick, scene_at }
-import ./rules/sitting { Sitting }
 import ./rules/stage
-import ./rules/transcript { OldMarks }
+import ./rules/transcript { OldMarks, Transcript }
 
 // In review, the stage stays as the last throw left it, until the player aims again.
 pub type Phase = aiming | flying | review
 
 const opening_aim = Aim { angle: 45, power: 7 }
 
-live saved = storage.slot("transcript", OldMarks {})
-pub live transcript = @saved.value
+// These are apart, since a tab that still has the old page would drop what it doesn't know.
+live old_marks = storage.slot("transcript", OldMarks {})
+live saved = storage.slot("sittings", Transcript())
+
+pub live transcript = {
+  var all = @saved.value
+  all.credit(@old_marks.value)
+  all
+}
 
 pub var paper_number = @transcript.first_unpassed()
 pub live paper = papers.paper(@paper_number)
-pub var sitting = Sitting(@paper.exam())
-pub live exam = @sitting.exam
+pub live exam = @paper.exam()
+pub live sitting = @transcript.sitting(@paper_number)
 
 pub var aim = opening_aim
 pub var phase = Phase.aiming
 
-// The latest throw, and how many of its ticks have been shown.
+// This tab's latest throw, its number in the notebook, and how many of its ticks have been shown.
 pub var cascade: Cascade? = none
+pub var throw_number = 0
 var clock = 0.0
 pub live tick = if @phase == :flying { @clock.to_int_clamped() } else { @last_tick }
-pub live throw_number = @sitting.throws.size + if @phase == :flying { 1 } else { 0 }
 
 // The line of descent that the player has picked out in the family tree.
 pub var lit_flights: List<Size> = []
@@ -47,7 +53,7 @@ live last_tick = @cascade.map(thrown => final_tick(thrown)) else 0
 
 // The rules are proved one at a time. These say that they're all given the same throw.
 tested claim if @phase == :review {
-  @sitting.throws.last() == Trial { aim: @aim, total: @scene.in_basket }
+  @sitting.throws.get(@throw_number - 1) == Trial { aim: @aim, total: @scene.in_basket }
 }
 
 tested claim if @phase == :review { @is_triumph == (@scene.in_basket == @exam.target) }
@@ -55,7 +61,6 @@ tested claim if @phase == :review { @is_triumph == (@scene.in_basket == @exam.ta
 pub fn open_paper(number: Int) {
   if number == @paper_number { return }
   @paper_number = number
-  @sitting = Sitting(@paper.exam())
   @cascade = none
   @phase = :aiming
   set_aim(opening_aim)
@@ -71,6 +76,7 @@ pub fn set_aim(chosen: Aim) {
 pub fn spring() {
   if @phase == :flying { return }
   @cascade = throw(@exam.hall, @aim.arc())
+  @throw_number = @sitting.throws.size + 1
   @clock = 0.0
   @lit_flights = []
   @phase = :flying
@@ -79,14 +85,19 @@ pub fn spring() {
 pub fn finish() {
   if @phase != :flying { return }
   @phase = :review
-  @sitting.record(@aim)
+  (marks, number, asked, thrown) = (@old_marks.value, @paper_number, @exam, @aim)
+  @saved.change(it => {
+    it.credit(marks)
+    it.record(number, asked, thrown)
+  })
 
-  (number, stars) = (@paper_number, @sitting.stars)
-  if @is_triumph { @saved.change(it => it.enter(number, stars)) }
+  @throw_number = @sitting.throws.size
 }
 
 pub fn ask_hint() {
-  if @can_ask_hint { set_aim(@sitting.take_hint(@aim)) }
+  if not @can_ask_hint { return }
+  (number, asked, held) = (@paper_number, @exam, @aim)
+  set_aim(@saved.change(it => it.take_hint(number, asked, held)))
 }
 
 pub fn spotlight(flight: Size?) {

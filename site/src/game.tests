@@ -1,4 +1,5 @@
-import test_tabs { BrowserTab, css, open_blank_tab, open_tab }
+import random
+import test_tabs { BrowserTab, css, open_blank_tab, open_tab, role }
 import ./playing { mark_of, marks_of, notebook_of, text_of, throw_at }
 
 with test_tabs
@@ -56,6 +57,40 @@ test "a mark from before sittings were kept stays, and its paper opens as passed
   expect mark_of(tab) == "Passed ★★☆" and marks_of(tab)[2] == "★★☆"
 }
 
+test "a mark outlasts whatever a tab with the old page saves later" {
+  tab = open_tab("/")
+  tab.click("Hint, for a star")
+  throw_at(tab, 60, 6)
+  tab.store(:local, "transcript", `{"best":[[1,3],[2,1]]}`)
+  tab.reload()
+  expect marks_of(tab)[..3] == ["★★☆", "★☆☆", "☆☆☆"]
+}
+
+test "a tab that hasn't heard of another's throws still counts them" {
+  (first, elsewhere) = (open_tab("/"), open_tab("/", browser: "elsewhere"))
+  for _ in 0..3 { throw_at(elsewhere, 45, 7) }
+  first.store(:local, "sittings", elsewhere.stored(:local, "sittings"), is_heard: false)
+  expect mark_of(first) == "Throw 1, for ★★★"
+  throw_at(first, 60, 6)
+  expect mark_of(first) == "Passed ★★☆" and notebook_of(first).size == 4
+}
+
+test "while storage is full the sitting goes on, and it's all saved once there's room" {
+  tab = open_tab("/")
+  throw_at(tab, 45, 7)
+  tab.set_storage_full(true)
+  tab.click("Hint, for a star")
+  throw_at(tab, 45, 7)
+  tab.click("Paper 2")
+  tab.click("Paper 1")
+  expect mark_of(tab) == "Throw 3, for ★★☆" and tab.count(role(:alert)) == 1
+  tab.set_storage_full(false)
+  throw_at(tab, 60, 6)
+  tab.reload()
+  tab.click("Paper 1")
+  expect mark_of(tab) == "Passed ★★☆" and notebook_of(tab).size == 3
+}
+
 // The opening aim misses on each of these, and makes `missed`. Paper 6 has a mark from before.
 table ModelPaper | number: Int | angle: Int | power: Int | target: Int | missed: Int
     | old_mark: Int {
@@ -66,7 +101,23 @@ table ModelPaper | number: Int | angle: Int | power: Int | target: Int | missed:
 
 type Deed = miss | pass | hint
 type Step = act(Deed) | open(ModelPaper) | reload | change_tabs
-type Steps = List<Step> where it.size <= 24
+
+// Passes are rare, so that a paper has a history before its mark is fixed.
+fn draw_steps(seed: Int) -> List<Step> {
+  var rng = random.new(seed), steps = List<Step>()
+  for _ in 0..30 {
+    steps.push(match rng.below(16) {
+      0..=4 => :act(:miss)
+      5..=6 => :act(:pass)
+      7..=8 => :act(:hint)
+      9..=11 => :open(ModelPaper.all[rng.below(3)])
+      12 => :reload
+      else => :change_tabs
+    })
+  }
+
+  steps
+}
 
 // The model is just the list of all that's been done on a paper, in either tab.
 fn stars_after(deeds: [Deed]) -> Int {
@@ -130,15 +181,15 @@ fn play_in_two_tabs(steps: [Step]) -> List<List<Deed>> {
   deeds
 }
 
-test "two tabs always show what all the throws and hints on a paper have earned" (steps: Steps) {
+test "two tabs always show what all the throws and hints on a paper have earned" {
   set_time_limit(120s)
-  _ = play_in_two_tabs(steps)
+  _ = play_in_two_tabs(draw_steps(each(0..8)))
 }
 
-// This is apart from the last, since a notebook needs Chromium, where far fewer inputs are tried.
-test "every throw is in its own paper's notebook, just once" (steps: Steps) {
+// This is apart from the last, since a notebook needs Chromium, which is much slower.
+test "every throw is in its own paper's notebook, just once" {
   set_time_limit(120s)
-  deeds = play_in_two_tabs(steps)
+  deeds = play_in_two_tabs(draw_steps(each(8..11)))
   tab = open_tab("/")
   for sat in ModelPaper.all {
     var rows = List<Text>()

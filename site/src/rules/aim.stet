@@ -1,5 +1,6 @@
 // The spring's settings. They go by notches, so that the examiner can try every one of them, and
 // the player can repeat any throw exactly.
+import json { Json }
 import ./stage { Arc, Point }
 
 pub const lowest_angle = 20
@@ -15,6 +16,7 @@ pub type Angle = Int where lowest_angle <= it <= highest_angle
 pub type Power = Int where 1 <= it <= most_power
 
 pub data Aim { angle: Angle, power: Power }
+pub Aim is Json
 
 pub fn every_aim() -> List<Aim> {
   claim every aim: Aim { result.count_of(aim) == 1 }

@@ -1,4 +1,5 @@
 // How the examiner chooses the number to ask for.
+import json { Json }
 import ./aim { Aim, every_aim }
 import ./cascade { throw }
 import ./hall { Hat }
@@ -7,6 +8,7 @@ import ./hall { Hat }
 const several = 5
 
 pub data Trial { aim: Aim, total: Int }
+pub Trial is Json
 
 // `answer` is one of the aims that give the target.
 pub type Exam {

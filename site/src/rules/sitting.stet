@@ -1,4 +1,5 @@
-// One student's tries at one exam, and the mark that they earn.
+// All of a student's tries at one paper, and the mark that they earn.
+import json { Json }
 import ./aim { Aim }
 import ./cascade { throw }
 import ./examiner { Exam, Trial }
@@ -11,6 +12,8 @@ pub table Hint | cost: Int {
   power        | 1
   whole_aim    | 2
 }
+
+pub Hint is Json
 
 spec fn hints_taken(hint: Hint) -> Int {
   match hint {
@@ -29,27 +32,30 @@ spec fn mark(attempt: Int, hints: Int) -> Int {
   }
 }
 
+// It's saved, so it doesn't hold its exam, which is worked out afresh from the paper's number.
 pub type Sitting {
-  pub readonly exam: Exam,
   pub readonly throws: List<Trial> = [],
   pub readonly hint: Hint = :unasked,
   pub readonly stars: Stars = 0,
 }
-  claim every it in @throws { it.total == throw(@exam.hall, it.aim.arc()).total }
-  // The exact number always passes, and nothing else does.
-  claim (@stars > 0) == @throws.any(it => it.total == @exam.target)
+  claim every method { forgets_nothing(old self, self) }
 
-pub fn Sitting.new(take exam: Exam) -> Sitting {
-  claim identical(result.exam, old exam) and result.throws.is_empty() and result.hint == :unasked
+pub Sitting is Json
 
-  Sitting { exam }
+// No throw or hint is taken back, and a mark is for good.
+pub spec fn forgets_nothing(before: Sitting, after: Sitting) -> Bool {
+  before.throws.is_prefix_of(after.throws)
+    and hints_taken(before.hint) <= hints_taken(after.hint)
+    and (before.stars == 0 or after.stars == before.stars)
 }
 
-pub fn Sitting.is_passed(self) -> Bool {
-  claim result == @throws.any(it => it.total == @exam.target)
+pub fn Sitting.new() -> Sitting {
+  claim result.throws.is_empty() and result.hint == :unasked and result.stars == 0
 
-  @stars > 0
+  Sitting {}
 }
+
+pub fn Sitting.is_passed(self) -> Bool { @stars > 0 }
 
 // What the next throw earns, if it's the first to pass.
 pub fn Sitting.stars_on_offer(self) -> Stars {
@@ -59,20 +65,30 @@ pub fn Sitting.stars_on_offer(self) -> Stars {
   max(for_throws - @hint.cost, 1)
 }
 
-pub fn Sitting.record(edit self, aim: Aim) {
-  // Playing on after a pass can't spoil it.
-  claim if old @stars > 0 { @stars == old @stars }
-  claim @throws.size == old @throws.size + 1 and @throws.last()?.aim == aim
-  claim (old @throws).is_prefix_of(@throws) and identical(@exam, old @exam) and @hint == old @hint
+pub fn Sitting.record(edit self, exam: Exam, aim: Aim) {
+  spec made = throw(exam.hall, aim.arc()).total
+  claim @throws.size == old @throws.size + 1 and @throws.last() == Trial { aim, total: made }
+  claim @hint == old @hint
+
+  // The exact number always passes, and nothing else does.
+  claim (@stars > 0) == (old @stars > 0 or made == exam.target)
   claim if old @stars == 0 and @stars > 0 { @stars == mark(@throws.size, hints_taken(@hint)) }
 
   // Nobody gets less than they were offered, or gains by wasting a throw.
   claim if old @stars == 0 and @stars > 0 { @stars == (old self).stars_on_offer() }
   claim @stars_on_offer() <= (old self).stars_on_offer()
 
-  total = throw(@exam.hall, aim.arc()).total
-  if total == @exam.target and not @is_passed() { @stars = @stars_on_offer() }
+  total = throw(exam.hall, aim.arc()).total
+  if total == exam.target and not @is_passed() { @stars = @stars_on_offer() }
   @throws.push(Trial { aim, total })
+}
+
+// Takes a mark that was earned before throws were saved.
+pub fn Sitting.credit(edit self, stars: Stars) {
+  claim @stars == if old @stars > 0 { old @stars } else { stars }
+  claim identical(self, Sitting { ..old self, stars: @stars })
+
+  if not @is_passed() { @stars = stars }
 }
 
 pub fn Sitting.has_hint_left(self) -> Bool {
@@ -82,10 +98,10 @@ pub fn Sitting.has_hint_left(self) -> Bool {
 }
 
 // Returns the student's aim, corrected by as much as the hint gives away.
-pub fn Sitting.take_hint(edit self, aim: Aim) -> Aim {
-  claim if @hint == :whole_aim { throw(@exam.hall, result.arc()).total == @exam.target }
+pub fn Sitting.take_hint(edit self, exam: Exam, aim: Aim) -> Aim {
+  claim if @hint == :whole_aim { throw(exam.hall, result.arc()).total == exam.target }
   claim if @hint == :power {
-    result.angle == aim.angle and result.power == @exam.answer.power
+    result.angle == aim.angle and result.power == exam.answer.power
   }
 
   claim hints_taken(@hint) == min(hints_taken(old @hint) + 1, 2)
@@ -95,5 +111,5 @@ pub fn Sitting.take_hint(edit self, aim: Aim) -> Aim {
   claim identical(self, Sitting { ..old self, hint: @hint })
 
   @hint = if @hint == :unasked { :power } else { :whole_aim }
-  if @hint == :power { Aim { ..aim, power: @exam.answer.power } } else { @exam.answer }
+  if @hint == :power { Aim { ..aim, power: exam.answer.power } } else { exam.answer }
 }

@@ -4,11 +4,11 @@ import ./papers { paper }
 const miss = Aim { angle: 45, power: 7 }
 
 fn stars_after(misses: Int, hints: Int) -> Int {
-  var sitting = Sitting(paper(1).exam())
-  for _ in 0..misses { sitting.record(miss) }
-  for _ in 0..hints { _ = sitting.take_hint(miss) }
-  answer = sitting.exam.answer
-  sitting.record(answer)
+  exam = paper(1).exam()
+  var sitting = Sitting()
+  for _ in 0..misses { sitting.record(exam, miss) }
+  for _ in 0..hints { _ = sitting.take_hint(exam, miss) }
+  sitting.record(exam, exam.answer)
   sitting.stars
 }
 

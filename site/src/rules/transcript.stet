@@ -1,27 +1,91 @@
-// The best mark for each paper, which is what the browser keeps between visits.
+// Each paper's one sitting, which is what the browser keeps between visits.
 import json { Json }
+import ./aim { Aim }
+import ./cascade { throw }
+import ./examiner { Exam, Trial }
 import ./papers { course }
-import ./sitting { Stars }
+import ./sitting { Sitting, Stars, forgets_nothing }
 
+// Before sittings were saved, the page kept only the best mark for each paper.
 pub data OldMarks { best: Map<Int, Stars> = Map() }
 pub OldMarks is Json
 
-pub fn OldMarks.stars(self, paper: Int) -> Stars { @best.get(paper) else 0 }
+pub type Transcript { sittings: Map<Int, Sitting> = Map() }
+  claim every method {
+    every paper: Int { forgets_nothing((old self).sitting(paper), @sitting(paper)) }
+  }
 
-pub fn OldMarks.enter(edit self, paper: Int, stars: Stars) {
-  claim @stars(paper) == max(old @stars(paper), stars)
-  claim every other: Int { other == paper or @stars(other) == (old self).stars(other) }
+pub Transcript is Json
 
-  if stars > @stars(paper) { @best[paper] = stars }
+pub proof fn a_reload_changes_nothing(transcript: Transcript) {
+  claim json.try_decode<Transcript>(json.encode(transcript)) == transcript
 }
 
-pub fn OldMarks.has_diploma(self) -> Bool { @stars(course.size) > 0 }
+pub fn Transcript.new() -> Transcript {
+  claim every paper: Int { result.sitting(paper) == Sitting() }
 
-pub fn OldMarks.course_stars(self) -> Int {
+  Transcript {}
+}
+
+pub fn Transcript.sitting(self, paper: Int) -> Sitting { @sittings.get(paper) else Sitting() }
+
+pub fn Transcript.stars(self, paper: Int) -> Stars {
+  claim result == @sitting(paper).stars
+
+  @sittings.get(paper)?.stars else 0
+}
+
+pub fn Transcript.record(edit self, paper: Int, exam: Exam, aim: Aim) {
+  spec before = (old self).sitting(paper)
+  spec made = Trial { aim, total: throw(exam.hall, aim.arc()).total }
+  claim @sitting(paper).throws == before.throws + [made] and @sitting(paper).hint == before.hint
+  claim @stars(paper)
+    == if before.stars == 0 and made.total == exam.target {
+      before.stars_on_offer()
+    } else {
+      before.stars
+    }
+
+  claim every other: Int {
+    other == paper or @sitting(other) == (old self).sitting(other)
+  }
+
+  @sittings.get_or_insert(paper, Sitting()).record(exam, aim)
+}
+
+pub fn Transcript.take_hint(edit self, paper: Int, exam: Exam, aim: Aim) -> Aim {
+  spec before = (old self).sitting(paper)
+  claim @sitting(paper).stars_on_offer() == max(before.stars_on_offer() - 1, 1)
+  claim @sitting(paper).throws == before.throws and @stars(paper) == before.stars
+  claim every other: Int {
+    other == paper or @sitting(other) == (old self).sitting(other)
+  }
+
+  @sittings.get_or_insert(paper, Sitting()).take_hint(exam, aim)
+}
+
+// Each paper that has no mark yet takes its old one.
+pub fn Transcript.credit(edit self, marks: OldMarks) {
+  claim every paper: Int {
+    is_credited((old self).sitting(paper), @sitting(paper), marks.best.get(paper) else 0)
+  }
+
+  for paper, stars in marks.best { @sittings.get_or_insert(paper, Sitting()).credit(stars) }
+}
+
+spec fn is_credited(before: Sitting, after: Sitting, old_mark: Int) -> Bool {
+  after.throws == before.throws
+    and after.hint == before.hint
+    and after.stars == if before.stars > 0 { before.stars } else { old_mark }
+}
+
+pub fn Transcript.has_diploma(self) -> Bool { @stars(course.size) > 0 }
+
+pub fn Transcript.course_stars(self) -> Int {
   List.filled_by(course.size, index => Int(@stars(index + 1))).sum()
 }
 
-pub fn OldMarks.first_unpassed(self, from: Int = 1) -> Int {
+pub fn Transcript.first_unpassed(self, from: Int = 1) -> Int {
   var paper = from
   while @stars(paper) > 0 { paper += 1 }
 

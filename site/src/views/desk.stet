@@ -50,7 +50,7 @@ view Mark() {
   <div class="mark">
     if game.sitting.is_passed() {
       <p>"Passed " <StarRow count={game.sitting.stars}/></p>
-      <Onward/>
+      <Onward key={game.paper_number}/>
     } else {
       <p>
         "Throw {game.sitting.throws.size + 1}, for "

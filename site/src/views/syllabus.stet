@@ -1,4 +1,4 @@
-// The row of papers to choose from, each with its best mark.
+// The row of papers to choose from, each with its mark.
 import icons { Icon }
 import ../game
 import ../rules/papers { course }

@@ -44,15 +44,15 @@ test "a rabbit that's left waiting shows in its hat, in the tree and in the sum"
   expect parts[2] == "138" and parts[9] == "138" and parts[1] != parts[8]
 }
 
-test "marks outlast a reload, and a worse sitting doesn't lower one" {
+test "marks outlast a reload, and playing on doesn't lower one" {
   tab = open_tab("/")
   throw_at(tab, 60, 6)
   tab.reload()
   expect text_of(tab, ".paper") == "The Hungry Hat"
   tab.click("Paper 1")
-  tab.click("Hint, for a star")
+  for _ in 0..3 { throw_at(tab, 45, 7) }
   throw_at(tab, 60, 6)
-  expect text_of(tab, ".mark p") == "Passed ★★☆"
+  expect text_of(tab, ".mark p") == "Passed ★★★"
   expect tab.texts(css("nav .stars"))[..2] == ["★★★", "☆☆☆"]
 }
 
@@ -77,6 +77,13 @@ test "a double click on Next paper buys no hint" {
   tab.double_click("Next paper")
   expect tab.bounding_box("Hint, for a star").overlaps(button)
   expect text_of(tab, ".mark p") == "Throw 1, for ★★★"
+}
+
+test "a double click on Next paper goes on by one, though that paper is passed too" {
+  tab = open_tab("/")
+  tab.store(:local, "transcript", `{"best":[[1,3],[2,3]]}`)
+  tab.double_click("Next paper")
+  expect text_of(tab, ".paper") == "The Hungry Hat"
 }
 
 test "a double click on Sit for honors spends no throw" {
