@@ -1,6 +1,6 @@
 import random
-import test_tabs { BrowserTab, css, open_blank_tab, open_tab, role }
-import ./playing { mark_of, marks_of, notebook_of, text_of, throw_at }
+import test_tabs { BrowserTab, css, open_blank_tab, open_tab, role, wait }
+import ./playing { mark_of, marks_of, notebook_of, take_aim, text_of, throw_at }
 
 with test_tabs
 
@@ -35,6 +35,24 @@ test "a paper's throws outlast a reload, in their order, and still count" {
   expect text_of(tab, ".basket .count") == "7 of 7" and mark_of(tab) == "Passed ★★☆"
   tab.click("Paper 1")
   expect notebook_of(tab).is_empty() and tab.is_visible("You haven't thrown a rabbit yet.")
+}
+
+test "a throw that's left in the air counts, and gives nothing away until then" {
+  set_time_limit(120s)
+  (angle, power, row, mark, stars) =
+    each((60, 6, "1 60° 6 5", "Passed ★★★", "★★★"), (45, 7, "1 45° 7 6", "Throw 2, for ★★★", "☆☆☆"))
+
+  tab = open_tab("/")
+  take_aim(tab, angle, power)
+  tab.click("Spring!")
+  wait(1s)
+  expect notebook_of(tab).is_empty() and marks_of(tab)[0] == "☆☆☆"
+  expect mark_of(tab) == "Throw 1, for ★★★"
+
+  if each(true, false) { tab.click("Paper 2") } else { tab.reload() }
+  expect marks_of(tab)[0] == stars
+  tab.click("Paper 1")
+  expect notebook_of(tab) == [row] and mark_of(tab) == mark
 }
 
 test "a hint in one tab costs a star in another" {
