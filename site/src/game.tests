@@ -109,6 +109,25 @@ test "while storage is full the sitting goes on, and it's all saved once there's
   expect mark_of(tab) == "Passed ★★☆" and notebook_of(tab).size == 3
 }
 
+test "until the count, a pass shows nowhere outside the stage and the family tree" {
+  tab = open_tab("/")
+  tab.click("Turn sound off")
+  tab.set_frame_rate(10)
+  tab.click("Paper 6")
+  tab.click(each("In words", "Notebook"))
+  take_aim(tab, 32, 7)
+  elsewhere = "header, .paper, .mark, .records"
+  before = text_of(tab, elsewhere)
+  tab.click("Spring!")
+  while tab.is_disabled(css("input[aria-label=Angle]")) {
+    expect text_of(tab, elsewhere) == before and not tab.is_visible("Honors")
+    expect text_of(tab, ".speech") == "“Silence, please. I am counting.”"
+    wait(500ms)
+  }
+
+  expect mark_of(tab) == "Passed ★★★" and tab.is_visible("Honors")
+}
+
 // The opening aim misses on each of these, and makes `missed`. Paper 6 has a mark from before.
 table ModelPaper | number: Int | angle: Int | power: Int | target: Int | missed: Int
     | old_mark: Int {
@@ -118,18 +137,21 @@ table ModelPaper | number: Int | angle: Int | power: Int | target: Int | missed:
 }
 
 type Deed = miss | pass | hint
-type Step = act(Deed) | open(ModelPaper) | reload | change_tabs
+
+// A throw stays in the air until a later step skips it, watches it out or leaves it.
+type Step = act(Deed) | watch | open(ModelPaper) | reload | change_tabs
 
 // Passes are rare, so that a paper has a history before its mark is fixed.
 fn draw_steps(seed: Int) -> List<Step> {
   var rng = random.new(seed), steps = List<Step>()
   for _ in 0..30 {
-    steps.push(match rng.below(16) {
+    steps.push(match rng.below(17) {
       0..=4 => :act(:miss)
       5..=6 => :act(:pass)
       7..=8 => :act(:hint)
       9..=11 => :open(ModelPaper.all[rng.below(3)])
       12 => :reload
+      13 => :watch
       else => :change_tabs
     })
   }
@@ -167,33 +189,49 @@ fn play_in_two_tabs(steps: [Step]) -> List<List<Deed>> {
   tabs = [open_blank_tab(), open_blank_tab()]
   tabs[0].store(:local, "muted", "true")
   tabs[0].store(:local, "transcript", `{"best":[[6,2]]}`)
-  for tab in tabs { tab.visit("/") }
+  for tab in tabs {
+    tab.set_frame_rate(10)
+    tab.visit("/")
+  }
 
   var deeds = List.filled(3, List<Deed>()), open = [ModelPaper.first; 2], front = 0
+
+  // While a tab has a rabbit in the air, this is what had been done before it was sprung.
+  var in_air: List<List<List<Deed>>?> = [none, none]
   for step in steps {
     (tab, sat) = (tabs[front], open[front])
-    edit done = deeds[Int(sat)]
+    if step is :act(_) and in_air[front].take() is not none { tab.click("Skip") }
     match step {
-      :act(:hint) => if earned(sat, done) == 0 and done.count(it => it == :hint) < 2 {
+      :act(:hint) => {
+        edit done = deeds[Int(sat)]
+        if earned(sat, done) > 0 or done.count(it => it == :hint) == 2 { continue }
         tab.press_in(css(".mark button"), "enter")
         done.push(:hint)
       }
       :act(deed) => {
-        if deed == :pass { throw_at(tab, sat.angle, sat.power) } else { throw_at(tab, 45, 7) }
-        done.push(deed)
+        if deed == :pass { take_aim(tab, sat.angle, sat.power) } else { take_aim(tab, 45, 7) }
+        tab.click("Spring!")
+        in_air[front] = deeds
+        deeds[Int(sat)].push(deed)
+      }
+      :watch => {
+        wait(20s)
+        in_air = [none, none]
       }
       :open(next) => {
         tab.click("Paper {next.number}")
         open[front] = next
+        if next != sat { in_air[front] = none }
       }
       :reload => {
         tab.reload()
         tab.click("Paper {sat.number}")
+        in_air[front] = none
       }
       :change_tabs => front = 1 - front
     }
 
-    for at, either in tabs { expect_marks(either, open[at], deeds) }
+    for at, either in tabs { expect_marks(either, open[at], in_air[at] else deeds) }
   }
 
   deeds
