@@ -37,6 +37,9 @@ Point at a troupe in the family tree to see the way it came.
 - Each paper, honors problems included, has one sitting for good. The browser keeps its throws and
   hints, and those made in two tabs add up. It reopens at 45° and power 7, and the examiner repeats
   the last hint bought.
+- A throw counts once it's sprung, so leaving or reloading records it as Skip would. The tab that
+  sprang it shows the marks and the notebook as they were until the count. Another tab shows the
+  result at once.
 - The first pass fixes the mark. Later throws go in the notebook, and change no mark. A mark that
   was saved before throws were kept stays, and its paper opens as passed with an empty notebook.
 - The six papers can be sat in any order, and passing the sixth earns the diploma. The page opens at
@@ -98,7 +101,7 @@ Questions and marks (aim, examiner, sitting, transcript):
 - **The game's state.** No proof says that game.stet gives the stage and the examiner the same
   throw. Two `tested claim`s there check it after every event of every page test.
 - **Saving.** No proof says that game.stet saves each throw and hint once, under the right paper.
-  Tests play drawn mixes of throws, hints, papers and reloads in two tabs, and compare the marks and
+  Tests play drawn mixes of throws, hints, changes of paper and reloads in two tabs, in mid-air too, and compare the marks and
   notebooks with a model. A browser has no lock on its storage, so of two saves that different tabs
   make within a few milliseconds, one could be lost. If storage is full, the page says so, and keeps
   the sitting until it's closed or there's room.

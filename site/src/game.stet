@@ -18,13 +18,17 @@ const opening_aim = Aim { angle: 45, power: 7 }
 live old_marks = storage.slot("transcript", OldMarks {})
 live saved = storage.slot("sittings", Transcript())
 
-pub live transcript = {
+live on_record = {
   var all = @saved.value
   all.credit(@old_marks.value)
   all
 }
 
-pub var paper_number = @transcript.first_unpassed()
+// A throw is on record once it's sprung, so until the count the page shows what was there before.
+var before_spring = Transcript()
+pub live transcript = if @phase == :flying { @before_spring } else { @on_record }
+
+pub var paper_number = @on_record.first_unpassed()
 pub live paper = papers.paper(@paper_number)
 pub live exam = @paper.exam()
 pub live sitting = @transcript.sitting(@paper_number)
@@ -75,23 +79,22 @@ pub fn set_aim(chosen: Aim) {
 
 pub fn spring() {
   if @phase == :flying { return }
-  @cascade = throw(@exam.hall, @aim.arc())
-  @throw_number = @sitting.throws.size + 1
-  @clock = 0.0
-  @lit_flights = []
-  @phase = :flying
-}
-
-pub fn finish() {
-  if @phase != :flying { return }
-  @phase = :review
+  @before_spring = @on_record
   (marks, number, asked, thrown) = (@old_marks.value, @paper_number, @exam, @aim)
   @saved.change(it => {
     it.credit(marks)
     it.record(number, asked, thrown)
   })
 
-  @throw_number = @sitting.throws.size
+  @throw_number = @on_record.sitting(number).throws.size
+  @cascade = throw(@exam.hall, @aim.arc())
+  @clock = 0.0
+  @lit_flights = []
+  @phase = :flying
+}
+
+pub fn finish() {
+  if @phase == :flying { @phase = :review }
 }
 
 pub fn ask_hint() {

@@ -244,7 +244,7 @@ test "two tabs always show what all the throws and hints on a paper have earned"
 
 // This is apart from the last, since a notebook needs Chromium, which is much slower.
 test "every throw is in its own paper's notebook, just once" {
-  set_time_limit(120s)
+  set_time_limit(5m)
   deeds = play_in_two_tabs(draw_steps(each(8..11)))
   tab = open_tab("/")
   for sat in ModelPaper.all {

@@ -1,5 +1,5 @@
 import test_tabs { css, open_tab, wait }
-import ../playing { take_aim, text_of, throw_at }
+import ../playing { marks_of, take_aim, text_of, throw_at }
 
 with test_tabs
 
@@ -56,7 +56,7 @@ test "marks outlast a reload, and playing on doesn't lower one" {
   expect tab.texts(css("nav .stars"))[..2] == ["★★★", "☆☆☆"]
 }
 
-test "changing papers in mid-throw drops the throw, and choosing the same paper changes nothing" {
+test "changing papers in mid-throw clears the stage, and choosing the same paper changes nothing" {
   tab = open_tab("/")
   take_aim(tab, 60, 6)
   tab.click("Spring!")
@@ -67,7 +67,8 @@ test "changing papers in mid-throw drops the throw, and choosing the same paper 
   wait(10s)
   expect tab.count(css(".troupe")) == 0 and text_of(tab, ".basket .count") == "0 of 13"
   expect tab.count(css(".family")) == 0 and tab.is_visible("The hats in this hall")
-  expect text_of(tab, ".mark p") == "Throw 1, for ★★★" and not text_of(tab, "nav").contains("★")
+  expect text_of(tab, ".mark p") == "Throw 1, for ★★★"
+  expect marks_of(tab) == ["★★★", "☆☆☆", "☆☆☆", "☆☆☆", "☆☆☆", "☆☆☆"]
 }
 
 test "a double click on Next paper buys no hint" {
