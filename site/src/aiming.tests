@@ -1,5 +1,5 @@
 import test_tabs { BoundingBox, BrowserTab, css, open_tab, wait }
-import ./playing { take_aim, text_of, throw_at }
+import ./playing { mark_of, take_aim, text_of, throw_at }
 
 with test_tabs
 
@@ -27,6 +27,24 @@ test "a drag aims, and letting go throws" {
   tab.press("escape")
   tab.pointer_up()
   expect aim_of(tab) == "60° | 6" and text_of(tab, ".basket .count") == "5 of 5"
+}
+
+test "a click or a tap only aims, and Space then throws" {
+  tab = open_tab("/")
+  if each(false, true) {
+    tab.finger_down(css("#stage"), 400.0, 300.0)
+    tab.finger_up()
+  } else {
+    point_at(tab, 400.0, 300.0)
+    tab.pointer_down()
+    tab.pointer_up()
+  }
+
+  expect aim_of(tab) == "43° | 10" and not is_flying(tab)
+  expect mark_of(tab) == "Throw 1, for ★★★"
+  tab.press("space")
+  tab.click("Skip")
+  expect text_of(tab, ".basket .count") == "5 of 5" and mark_of(tab) == "Passed ★★★"
 }
 
 test "a drag is called off by Escape, or by going back to the spring" {
