@@ -47,6 +47,52 @@ test "a click or a tap only aims, and Space then throws" {
   expect text_of(tab, ".basket .count") == "5 of 5" and mark_of(tab) == "Passed ★★★"
 }
 
+// Each path is in screen pixels from where the press began.
+const still_paths: List<List<(F64, F64)>> = [
+  [],
+  [(7.0, 0.0)],
+  [(0.0, -7.0)],
+  [(5.0, 5.0)],
+  [(7.0, 0.0), (-7.0, 0.0), (0.0, 7.0)],
+]
+
+const drags: List<List<(F64, F64)>> = [
+  [(8.0, 0.0)],
+  [(0.0, -8.0)],
+  [(-6.0, 6.0)],
+  [(4.0, 0.0), (9.0, 0.0)],
+  [(30.0, 0.0), (0.0, 0.0)],
+]
+
+test "a press throws just if it has been 8 screen pixels from its start, on a stage of any size" {
+  set_time_limit(120s)
+  by_finger = each(false, true)
+  (width, height) = each((1600, 1200), (360, 740))
+  tab = open_tab("/")
+  tab.click("Turn sound off")
+  tab.resize(width, height)
+
+  // Its points are in screen pixels, where the stage's own are in the drawing's units.
+  frame = css(".proscenium")
+  for path in still_paths + drags {
+    if by_finger {
+      tab.finger_down(frame, 200.0, 100.0)
+      for (x, y) in path { tab.finger_move(frame, 200.0 + x, 100.0 + y) }
+    } else {
+      tab.point_at(frame, 200.0, 100.0)
+      tab.pointer_down()
+      for (x, y) in path { tab.point_at(frame, 200.0 + x, 100.0 + y) }
+    }
+
+    is_promised = text_of(tab, ".prompt") == "Let go to spring!"
+    if by_finger { tab.finger_up() } else { tab.pointer_up() }
+    expect is_flying(tab) == drags.has(path) and is_promised == is_flying(tab)
+    expect aim_of(tab) != "45° | 7"
+    tab.press("escape")
+    take_aim(tab, 45, 7)
+  }
+}
+
 test "a drag is called off by Escape, or by going back to the spring" {
   tab = open_tab("/")
   begin_drag(tab)
