@@ -17,6 +17,10 @@ Drag on the stage to aim, and let go. Or use the sliders, or the arrow keys and 
 look three flights ahead, and the rest is up to you. Escape calls off a drag, or skips to the count.
 Point at a troupe in the family tree to see the way it came.
 
+A click or a tap only aims, if it never moves 8 screen pixels from where it began. Any longer drag
+throws. That includes a swipe over the stage that was meant to scroll, which can't be told from a
+drag, so scroll from outside the stage.
+
 ## The rules
 
 - Rabbits that fly together are a *troupe*. A hat draws in any troupe whose middle comes into its

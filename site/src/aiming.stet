@@ -1,10 +1,25 @@
-// Aiming with a pointer, which throws when it's let go.
+// Aiming with a pointer, which throws when it's let go after a drag.
 import ./game
 import ./rules/aim { Aim, aim_toward }
 import ./rules/stage { Point }
 
-// `is_armed` is false while the pointer is back at the spring.
-pub data Drag { pointer: Int, aim_before: Aim, is_armed: Bool = false }
+// A press that never moves this many screen pixels from its start only aims.
+const shortest_drag = 8.0
+
+// `start` is in screen pixels, and `is_armed` is false while the pointer is back at the spring.
+pub data Drag {
+  pointer: Int,
+  aim_before: Aim,
+  start: Point,
+  has_moved: Bool = false,
+  is_armed: Bool = false,
+}
+
+fn on_screen(event: PointerEvent) -> Point { Point { x: event.client_x, y: event.client_y } }
+
+fn Drag.has_moved_by(self, event: PointerEvent) -> Bool {
+  @has_moved or @start.distance_to(on_screen(event)) >= shortest_drag
+}
 
 pub var drag: Drag? = none
 
@@ -13,7 +28,7 @@ pub fn press(event: PointerEvent) {
 
   // A second finger mustn't take the aim from the first.
   if @drag is some(drag) and drag.pointer != event.id { return }
-  @drag = Drag { pointer: event.id, aim_before: game.aim }
+  @drag = Drag { pointer: event.id, aim_before: game.aim, start: on_screen(event) }
   move(event)
 }
 
@@ -21,7 +36,7 @@ pub fn move(event: PointerEvent) {
   held = @drag else return
   if held.pointer != event.id { return }
   pointed = aim_toward(Point { x: event.x, y: event.y } * (stage.width / event.width))
-  @drag = Drag { ..held, is_armed: pointed is not none }
+  @drag = Drag { ..held, has_moved: held.has_moved_by(event), is_armed: pointed is not none }
   game.set_aim(pointed else held.aim_before)
 }
 
@@ -29,7 +44,7 @@ pub fn release(event: PointerEvent) {
   held = @drag else return
   if held.pointer != event.id { return }
   @drag = none
-  if held.is_armed { game.spring() }
+  if held.is_armed and held.has_moved_by(event) { game.spring() }
 }
 
 pub fn cancel() {

@@ -127,7 +127,7 @@ fn press_on(tab: BrowserTab, place: BoundingBox, by_finger: Bool) {
   }
 }
 
-test "however a dialog is closed, a double press stays off the stage, and a later press throws" {
+test "however a dialog is closed, a double press stays off the stage, and a later press aims" {
   set_time_limit(120s)
   by_finger = each(false, true)
   outside = css(".trousers")  // The student stands clear of both dialogs.
@@ -156,7 +156,7 @@ test "however a dialog is closed, a double press stays off the stage, and a late
 
   wait(600ms)
   press_on(tab, place, by_finger)
-  expect is_flying(tab)
+  expect aim_of(tab) != aim and not is_flying(tab)
 }
 
 test "Space in the middle of a drag makes one throw" {

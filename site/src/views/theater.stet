@@ -9,8 +9,9 @@ import ./top_hat { HangingHat }
 import ./trails { Foresight, Handle, Spotlight, Wake }
 
 live prompt: Text? = match aiming.drag {
-  some(drag) if drag.is_armed => "Let go to spring!"
-  some(_) => "Let go here to call it off."
+  some(drag) if not drag.is_armed => "Let go here to call it off."
+  some(drag) if drag.has_moved => "Let go to spring!"
+  some(_) => "Drag to spring, or let go just to aim."
   none if game.phase == :flying => none
   none => "Press and drag to aim, then let go."
 }
