@@ -1,5 +1,5 @@
-import test_tabs { css, open_tab, wait }
-import ../playing { marks_of, take_aim, text_of, throw_at }
+import test_tabs { css, open_tab, role, wait }
+import ../playing { mark_of, marks_of, notebook_of, take_aim, text_of, throw_at }
 
 with test_tabs
 
@@ -28,6 +28,31 @@ test "a student sits the whole course, takes the diploma and goes on to honors" 
   tab.click("Sit for honors")
   expect tab.is_visible("Honors Problem 1") and tab.is_visible("Honors")
   expect tab.count(css("dialog")) == 0
+}
+
+test "after a reload, the diploma and a passed honors problem can be had again" {
+  set_time_limit(120s)
+  tab = open_tab("/")
+  tab.click("Paper 6")
+  throw_at(tab, 32, 7)
+  tab.click("Your diploma")
+  tab.click("Sit for honors")
+  throw_at(tab, 28, 10)
+  tab.reload()
+
+  tab.click("Paper 6")
+  tab.click("Your diploma")
+  expect text_of(tab, ".citation").contains("exactly thirteen")
+  expect text_of(tab, ".seal") == "3 of 18 stars"
+  tab.click("Close")
+
+  tab.click("Honors")
+  expect tab.texts(role(:menuitemradio)) == ["Honors Problem 2 ☆☆☆", "Honors Problem 1 ★★★"]
+  tab.click(role(:menuitemradio, "Honors Problem 1"))
+  expect mark_of(tab) == "Passed ★★★" and notebook_of(tab) == ["1 28° 10 17"]
+  tab.click("Honors")
+  tab.click(role(:menuitemradio, "Honors Problem 2"))
+  expect text_of(tab, ".paper, .mark p") == "Honors Problem 2 | Throw 1, for ★★★"
 }
 
 test "a rabbit that's left waiting shows in its hat, in the tree and in the sum" {
