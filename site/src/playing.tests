@@ -1,5 +1,5 @@
 // Steps and questions that the page tests share.
-import test_tabs { BrowserTab, css }
+import test_tabs { BoundingBox, BrowserTab, css }
 
 pub fn take_aim(tab: BrowserTab, angle: Int, power: Int) {
   tab.type(css("input[aria-label=Angle]"), "{angle}")
@@ -25,4 +25,17 @@ pub fn marks_of(tab: BrowserTab) -> List<Text> { tab.texts(css("nav .stars")) }
 pub fn notebook_of(tab: BrowserTab) -> List<Text> {
   tab.click("Notebook")
   tab.texts(css(".notebook tbody tr:has(button)")).reversed()
+}
+
+pub fn is_within(inner: BoundingBox, outer: BoundingBox) -> Bool {
+  outer.x <= inner.x
+    and inner.x + inner.width <= outer.x + outer.width
+    and outer.y <= inner.y
+    and inner.y + inner.height <= outer.y + outer.height
+}
+
+// Resizes the window, and returns its box.
+pub fn window_of(tab: BrowserTab, width: Int, height: Int) -> BoundingBox {
+  tab.resize(width, height)
+  BoundingBox { x: 0.0, y: 0.0, width: F64(width), height: F64(height) }
 }

@@ -1,5 +1,7 @@
-import test_tabs { css, open_tab, role, wait }
-import ../playing { mark_of, marks_of, notebook_of, take_aim, text_of, throw_at }
+import test_tabs { BrowserTab, css, open_blank_tab, open_tab, role, wait }
+import ../playing {
+  is_within, mark_of, marks_of, notebook_of, take_aim, text_of, throw_at, window_of,
+}
 
 with test_tabs
 
@@ -53,6 +55,60 @@ test "after a reload, the diploma and a passed honors problem can be had again" 
   tab.click("Honors")
   tab.click(role(:menuitemradio, "Honors Problem 2"))
   expect text_of(tab, ".paper, .mark p") == "Honors Problem 2 | Throw 1, for ★★★"
+}
+
+// The course has three stars a paper, and the honors problems have two, three, one, two and so on.
+fn open_with_honors(passed: Int) -> BrowserTab {
+  marks = List.filled_by(6 + passed, at => "[{at + 1},{if at < 6 { 3 } else { (at - 5) % 3 + 1 }}]")
+  tab = open_blank_tab()
+  tab.store(:local, "transcript", "\{\"best\":[{marks.join(",")}]}")
+  tab.visit("/")
+  tab
+}
+
+test "the honors on offer are those passed and the next, and any can be chosen, even on a phone" {
+  set_time_limit(120s)
+  (passed, width, height) = each((0, 1280, 800), (3, 1280, 800), (40, 320, 568), (40, 844, 390))
+  tab = open_with_honors(passed)
+  screen = window_of(tab, width, height)
+  var listed: List<Text> = ["Honors Problem {passed + 1} ☆☆☆"]
+  for number in reverse 1..=passed {
+    listed.push("Honors Problem {number} {["★☆☆", "★★☆", "★★★"][number % 3]}")
+  }
+
+  for number in [1, passed + 1, passed / 2 + 1] {
+    for by_key in [false, true] {
+      tab.click("Paper 6")
+      expect tab.is_visible("Your diploma")
+      if by_key { tab.press_in("Honors", "enter") } else { tab.click("Honors") }
+      expect tab.texts(role(:menuitemradio)) == listed
+      expect is_within(tab.bounding_box(role(:menu)), screen)
+      expect not tab.overflows_horizontally(css("html, [role=menu]"))
+      if by_key {
+        for _ in number..=passed { tab.press("down") }
+        expect is_within(tab.bounding_box(css("[role=menu] :focus")), screen)
+        tab.press("space")
+      } else {
+        tab.click(role(:menuitemradio, "Honors Problem {number}"))
+      }
+
+      expect text_of(tab, ".paper") == "Honors Problem {number}"
+      expect mark_of(tab).starts_with("Passed") == (number <= passed)
+      expect tab.is_focused(css("#stage")) and tab.is_disabled("Skip")
+    }
+  }
+}
+
+test "keys in the list of honors don't play the game behind it" {
+  tab = open_with_honors(3)
+  tab.press_in("Honors", "enter")
+  for key in ["down", "down", "up", "left", "right", "right", "escape"] { tab.press(key) }
+  expect text_of(tab, ".controls b") == "45° | 7" and tab.count(role(:menu)) == 0
+
+  tab.click("Spring!")
+  tab.press_in("Honors", "enter")
+  tab.press("escape")
+  expect tab.is_enabled("Skip") and tab.count(role(:menu)) == 0
 }
 
 test "a rabbit that's left waiting shows in its hat, in the tree and in the sum" {
