@@ -48,6 +48,8 @@ drag, so scroll from outside the stage.
   was saved before throws were kept stays, and its paper opens as passed with an empty notebook.
 - The six papers can be sat in any order, and passing the sixth earns the diploma. The page opens at
   the first paper that hasn't been passed.
+- The diploma is offered whenever paper 6 is open and passed. The cap in the row of papers then
+  lists the first unpassed honors problem, and below it each passed one with its stars.
 
 ## What's proved
 
@@ -116,7 +118,8 @@ Questions and marks (aim, examiner, sitting, transcript):
 - **The tree's layout.** Its columns, and the line from a waiting rabbit to the troupe that fetched it.
 - **The halls.** The course asks for 5, 7, 8, 3, 24 and 13, each with at least 30 passing aims, and
   the first 40 honors problems are steady.
-- **Progress.** When the diploma is earned, and which paper the page opens at.
+- **Progress.** When the diploma is earned, which honors problems are listed, and which paper
+  the page opens at.
 
 Nothing checks the colors, or how the sounds sound.
 
@@ -127,7 +130,7 @@ site/src/rules has the rules, with no vars or views. A throw is worked out in fu
 state, aiming.stet and keys.stet have the input, and site/src/views draws it all. The longer
 proofs' lemmas are in site/src/rules/proofs.
 
-The page uses Stet's look, icons, dialog, tabs, tooltips, shortcuts, data_table, tree_view and
-zoomable. The pictured family tree is drawn by hand, since tree_view can't join two branches at a
+The page uses Stet's look, icons, dialog, menus, tabs, tooltips, shortcuts, data_table, tree_view
+and zoomable. The pictured family tree is drawn by hand, since tree_view can't join two branches at a
 pairing hat, and tree_view tells the same tree in words. Toasts were left out, because the examiner
 says all that there is to say.

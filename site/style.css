@@ -22,6 +22,8 @@ h2, h3 { font-family: var(--font-heading); }
 .records th { background: #f1e4c6; }
 .records :is(th, td) { padding-inline: 0 0.375rem; }
 
+.honors-list { border-color: var(--edge); background: var(--panel); }
+
 /* A story can be twenty generations deep, so its indents take half the width at most, and lines wrap. */
 .story .tree-arrow { width: auto; padding-inline-start: calc(0.375rem + var(--depth) * 2.5cqw); }
 .story .tree-label { overflow: visible; line-height: 0.95; white-space: normal; }

@@ -183,7 +183,9 @@ test "however a paper is opened in mid-drag, and however the drag ends, the pape
   tab.store(:local, "transcript", `{"best":[[6,3]]}`)
   throw_at(tab, 60, 6)
   tab.finger_down(css("#stage"), 400.0, 400.0)
-  tab.press_in(each("Paper 2", "Next paper", "Honors"), "enter")
+  opener = each("Paper 2", "Next paper", "Honors")
+  tab.press_in(opener, "enter")
+  if opener == "Honors" { tab.press("enter") }
   tab.finger_move(css("#stage"), 300.0, 300.0)
   if each(true, false) { tab.finger_up() } else { tab.cancel_touch() }
   expect text_of(tab, ".paper") != "Elementary Multiplication"

@@ -1,6 +1,6 @@
 nav { display: flex; gap: 0.3rem; }
 
-button {
+.paper-button {
   display: grid;
   place-content: center;
   gap: 0;
@@ -13,12 +13,13 @@ button {
   text-align: center;
 }
 
-button:hover { background: var(--edge); }
-button[aria-current="true"] { border-color: var(--gold); background: #5e1a30; }
+.paper-button:hover { background: var(--edge); }
+.paper-button[aria-current="true"] { border-color: var(--gold); background: #5e1a30; }
 b { font: 700 1.2rem / 1.1 var(--font-heading); }
 .honors { color: var(--gold); font-size: 1.3rem; }
+.title { flex: 1; white-space: nowrap; }
 
 @media (max-width: 46rem) {
   nav { order: 1; width: 100%; margin-bottom: 0.6rem; }
-  button { flex: 1; width: auto; }
+  .paper-button { flex: 1; width: auto; }
 }
