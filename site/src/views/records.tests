@@ -115,6 +115,14 @@ test "the notebook lists throws from the latest, and can aim as for any of them"
   expect text_of(tab, ".controls b") == "45° | 7"
 }
 
+test "the arrows and Space play after a click on Notebook" {
+  tab = open_tab("/")
+  tab.click("Notebook")
+  for key in ["up", "space", "escape"] { tab.press(key) }
+  expect text_of(tab, ".controls b") == "46° | 7"
+  expect text_of(tab, "tbody td").starts_with("1 | 46° | 7 | ")
+}
+
 test "Escape skips to the count after the notebook has been opened" {
   tab = open_tab("/")
   tab.click("Spring!")
