@@ -1,5 +1,5 @@
-import test_tabs { css, open_tab, role, wait }
-import ../playing { text_of, throw_at }
+import test_tabs { BrowserTab, css, open_tab, role, wait }
+import ../playing { take_aim, text_of, throw_at }
 import ../rules/aim { every_aim }
 import ../rules/cascade { throw }
 import ../rules/family { family_of }
@@ -121,6 +121,47 @@ test "the arrows and Space play after a click on Notebook" {
   for key in ["up", "space", "escape"] { tab.press(key) }
   expect text_of(tab, ".controls b") == "46° | 7"
   expect text_of(tab, "tbody td").starts_with("1 | 46° | 7 | ")
+}
+
+fn open_sheet(tab: BrowserTab) -> Text { text_of(tab, "[role=tab][aria-selected=true]") }
+
+test "after a click or a tap on any tab, wherever the focus was, every key plays" {
+  set_time_limit(120s)
+  by_finger = each(false, true)
+  tab = open_tab("/")
+  tab.click("Turn sound off")
+  tab.resize(360, 640)
+  for title in ["Family tree", "In words", "Notebook"] {
+    for focused in [css("input[aria-label=Angle]"), "Paper 2", css("[aria-selected=true]")] {
+      take_aim(tab, 45, 7)
+      tab.focus(focused)
+
+      // The stage is now out of view, and the page mustn't jump to it.
+      tab.scroll_by(css(".controls"), 0.0, 2000.0)
+      place = tab.bounding_box(title)
+      if by_finger { tab.tap(title) } else { tab.click(title) }
+      for key in ["up", "up", "down", "left", "left", "right", "space"] { tab.press(key) }
+      expect text_of(tab, ".controls b") == "46° | 6" and tab.is_enabled("Skip")
+      expect open_sheet(tab) == title and tab.bounding_box(title) == place
+      tab.press("escape")
+    }
+  }
+}
+
+test "someone who reaches the tabs by keyboard moves among them with the arrows" {
+  tab = open_tab("/")
+  tab.click("Family tree")
+  tab.focus("Skip")
+  tab.press("tab")
+  for (key, title) in [
+    ("right", "In words"), ("enter", "In words"), ("right", "Notebook"), ("space", "Notebook"),
+    ("left", "In words"),
+  ] {
+    tab.press(key)
+    expect open_sheet(tab) == title and tab.is_focused(title)
+  }
+
+  expect text_of(tab, ".controls b") == "45° | 7" and tab.is_disabled("Skip")
 }
 
 test "Escape skips to the count after the notebook has been opened" {
