@@ -15,7 +15,9 @@ It's written in Stet, whose pages are experimental. It has only been tried in Ch
 
 Drag on the stage to aim, and let go. Or use the sliders, or the arrow keys and Space. Dotted lines
 look three flights ahead, and the rest is up to you. Escape calls off a drag, or skips to the count.
-Point at a troupe in the family tree to see the way it came.
+Point at a troupe in the family tree to see the way it came. The keys go on playing after a click or
+a tap on a tab of the records, and someone who reaches the tabs by keyboard moves among them with
+the arrows.
 
 A click or a tap only aims, if it never moves 8 screen pixels from where it began. Any longer drag
 throws. That includes a swipe over the stage that was meant to scroll, which can't be told from a

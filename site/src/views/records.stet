@@ -1,4 +1,5 @@
 // The parchment beside the stage.
+import browser
 import widgets/tabs
 import ../game
 import ../keys
@@ -18,6 +19,10 @@ table Sheet | title: Str {
 
 live rules_in_hall = Rule.all.filter(rule => game.exam.hall.any(hat => hat.rule == rule))
 
+// A click or a tap on a tab ends in a mouseup, and a key doesn't, so a keyboard stays in the tabs.
+// Window.focus would scroll a phone away from the sheet that was asked for.
+fn return_to_stage() { document.element("#stage").focus(prevent_scroll: true) }
+
 pub view Records() {
   var sheet = Sheet.tree
 
@@ -29,6 +34,7 @@ pub view Records() {
       items={Sheet.all}
       selected={@sheet}
       on.select={@sheet = value}
+      on.mouseup={return_to_stage()}
     >
       view label(tab) { {tab.title} }
     </tabs.Tabs>
