@@ -1,5 +1,5 @@
 import test_tabs { css, open_tab, wait }
-import ./playing { take_aim, text_of, throw_at }
+import ./playing { is_within, take_aim, text_of, throw_at, window_of }
 import ./rules/aim { Aim }
 import ./rules/cascade { throw }
 import ./rules/hall { reach }
@@ -156,6 +156,29 @@ test "on a phone nothing is cut off, and the stage stays put whatever the examin
 
   tab.click("Notebook")
   expect not tab.overflows_horizontally(css(".notebook"))
+}
+
+test "at 844 by 390, the stage, the number asked for and Spring are all in view" {
+  tab = open_tab("/")
+  screen = window_of(tab, 844, 390)
+  for part in [css("#stage"), css(".desk h2"), "Spring!"] {
+    expect is_within(tab.bounding_box(part), screen)
+  }
+}
+
+test "at 320 pixels wide, the notebook's buttons are in sight" {
+  tab = open_tab("/")
+  tab.resize(320, 640)
+  throw_at(tab, 45, 7)
+  tab.click("Notebook")
+  expect is_within(tab.bounding_box("Aim as for throw 1"), tab.bounding_box(css(".records")))
+}
+
+test "at 320 pixels wide, the help fits its box" {
+  tab = open_tab("/")
+  tab.resize(320, 640)
+  tab.click("How to play")
+  expect not tab.overflows_horizontally(css("dialog"))
 }
 
 test "random play never breaks the page" {
