@@ -1,4 +1,4 @@
-import test_tabs { css, open_tab, wait }
+import test_tabs { css, open_tab, role, wait }
 import ./playing { is_within, take_aim, text_of, throw_at, window_of }
 import ./rules/aim { Aim }
 import ./rules/cascade { throw }
@@ -179,6 +179,56 @@ test "at 320 pixels wide, the help fits its box" {
   tab.resize(320, 640)
   tab.click("How to play")
   expect not tab.overflows_horizontally(css("dialog"))
+}
+
+test "on any phone on its side, all that's needed to play stays in view, on every paper" {
+  set_time_limit(120s)
+  (width, height) = each((568, 320), (667, 375), (844, 390), (844, 340), (932, 430))
+  tab = open_tab("/")
+  screen = window_of(tab, width, height)
+  tab.click("Turn sound off")
+  for opener in ["Paper 1", "Paper 2", "Paper 3", "Paper 4", "Paper 5", "Paper 6", "Honors"] {
+    tab.click(opener)
+    if opener == "Honors" { tab.press("enter") }
+    stage = tab.bounding_box(css("#stage"))
+    expect stage.height >= 0.7 * screen.height
+    for has_thrown in [false, true] {
+      if has_thrown { throw_at(tab, 32, 7) }
+      expect tab.bounding_box(css("#stage")) == stage
+      for part in [css("nav"), css("#stage"), css(".desk"), "Spring!", "Skip"] {
+        expect is_within(tab.bounding_box(part), screen)
+      }
+
+      expect not tab.overflows_horizontally(css("html, .desk, .mark"))
+    }
+  }
+}
+
+test "on any phone, no sheet of the records and no dialog is wider than its box" {
+  set_time_limit(120s)
+  (width, height) = each((320, 568), (340, 640), (360, 740), (390, 844), (568, 320), (844, 390))
+  tab = open_tab("/")
+  screen = window_of(tab, width, height)
+  tab.click("Turn sound off")
+  tab.click("Paper 6")
+  for (angle, power) in [(84, 12), (32, 7)] { throw_at(tab, angle, power) }
+  for sheet in ["Family tree", "In words", "Notebook"] {
+    tab.click(sheet)
+    expect not tab.overflows_horizontally(css("html, .records, .leaf, .leaf > *, .tabs"))
+  }
+
+  for heading in ["Angle", "Power", "Rabbits", "Throw"] {
+    tab.click(role(:button, heading))
+    expect not tab.overflows_horizontally(css(".notebook, .notebook :is(td, button, button *)"))
+  }
+
+  for opener in ["How to play", "Your diploma"] {
+    tab.click(opener)
+    wait(1s)
+    expect is_within(tab.bounding_box(css("dialog")), screen)
+    expect not tab.overflows_horizontally(css("dialog, dialog > :not(svg)"))
+    tab.press("escape")
+  }
 }
 
 test "random play never breaks the page" {
