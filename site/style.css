@@ -22,6 +22,13 @@ h2, h3 { font-family: var(--font-heading); }
 .records th { background: #f1e4c6; }
 .records :is(th, td) { padding-inline: 0 0.375rem; }
 
+/* The notebook's own widths need 360 pixels. */
+@media (width < 22.5rem) {
+  .records table { min-width: 0; table-layout: auto; }
+  .records th { width: auto; }
+  .records th button { gap: 0.1rem; padding-inline: 0.2rem; font-size: 0.72rem; }
+}
+
 .honors-list { border-color: var(--edge); background: var(--panel); }
 
 /* A story can be twenty generations deep, so its indents take half the width at most, and lines wrap. */

@@ -30,3 +30,26 @@ main {
   h1 { font-size: 1.4rem; line-height: 3rem; }
   main { grid-template: "desk" "play" "records" / minmax(0, 1fr); }
 }
+
+/* On a phone that's on its side, the stage takes the height, and the controls go beside it. */
+@media (max-height: 30rem) and (orientation: landscape) {
+  .page { --stage-width: min((100dvh - 3.75rem) * 840 / 680, 52vw); padding-inline: 0.6rem; }
+  header, main { max-width: calc(var(--stage-width) + 28rem); }
+  header { flex-wrap: nowrap; gap: 0.5rem; min-height: 3.25rem; }
+  h1 { font-size: min(1.4rem, 3vw); line-height: 1.1; }
+
+  main {
+    grid-template:
+      "stage desk" 1fr
+      "stage controls" auto
+      "records records" calc(100dvh - 1.5rem)
+      / var(--stage-width) minmax(0, 1fr);
+    gap: 0.5rem 0.75rem;
+  }
+
+  .play { display: contents; }
+  main :global(.proscenium) { grid-area: stage; align-self: start; }
+  main :global(.desk) { gap: 0.5rem; padding: 0.25rem 0.6rem; }
+  main :global(.controls) { grid-area: controls; grid-template-columns: 3fr 2fr; row-gap: 0.25rem; }
+  main :global(.records) { height: auto; min-height: 0; }
+}

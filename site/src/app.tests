@@ -189,7 +189,7 @@ test "on any phone on its side, all that's needed to play stays in view, on ever
   tab.click("Turn sound off")
   for opener in ["Paper 1", "Paper 2", "Paper 3", "Paper 4", "Paper 5", "Paper 6", "Honors"] {
     tab.click(opener)
-    if opener == "Honors" { tab.press("enter") }
+    if opener == "Honors" { tab.click(role(:menuitemradio)) }
     stage = tab.bounding_box(css("#stage"))
     expect stage.height >= 0.7 * screen.height
     for has_thrown in [false, true] {

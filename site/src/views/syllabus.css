@@ -19,7 +19,8 @@ b { font: 700 1.2rem / 1.1 var(--font-heading); }
 .honors { color: var(--gold); font-size: 1.3rem; }
 .title { flex: 1; white-space: nowrap; }
 
-@media (max-width: 46rem) {
+/* A phone that's on its side has no height to spare for a second row. */
+@media (max-width: 46rem) and ((height > 30rem) or (orientation: portrait)) {
   nav { order: 1; width: 100%; margin-bottom: 0.6rem; }
   .paper-button { flex: 1; width: auto; }
 }
