@@ -122,6 +122,10 @@ test "the help explains every hat, and keys don't play the game behind it" {
   tab = open_tab("/")
   tab.click("How to play")
   expect text_of(tab, "dialog .sign") == "×2 | +1 | −1 | pair"
+  for rule in ["only aims", "never left its halo", "counts once it's sprung", "fixes the mark"] {
+    expect tab.has_text(css("dialog"), rule)
+  }
+
   for key in ["up", "space", "escape"] { tab.press(key) }
   expect tab.count(css("dialog")) == 0
   expect text_of(tab, ".controls b") == "45° | 7" and tab.count(css(".family")) == 0

@@ -24,18 +24,24 @@ view Help(on.close) {
     <h2 tabindex="-1" autofocus>"How to play"</h2>
     <p>
       "Spring one rabbit, and finish with exactly the number that the examiner asks for. Drag on "
-      "the stage to aim, farther from the spring for more power, and let go. The dotted lines look "
-      "three flights ahead."
+      "the stage to aim, farther from the spring for more power, and let go. A click or a tap "
+      "only aims. The dotted lines look three flights ahead."
     </p>
     <p>
       "Rabbits that fly together are a troupe. A hat draws in any troupe whose middle comes into "
       "its halo, and they fly out the way it leans, as fast as they came in. All who land run to "
-      "the basket."
+      "the basket. A hat doesn't take back a troupe that never left its halo, and a rabbit that "
+      "has waited leaves at its partner's speed."
     </p>
     <Legend rules={Rule.all}/>
     <p>
       "A pass earns three stars within three throws, two within eight, and one after that. Each "
       "hint costs a star, but never your last."
+    </p>
+    <p>
+      "Each paper remembers its throws and hints for good, and a throw counts once it's sprung, "
+      "even if you leave. Your first pass fixes the mark. Pass paper 6 for the diploma, and the cap "
+      "beside it will list the honors problems."
     </p>
     <shortcuts.Sheet class="keys" commands={keys.commands}/>
     <button class="primary" on.click={on.close()}>"Back to the hall"</button>
