@@ -50,8 +50,8 @@ drag, so scroll from outside the stage.
   was saved before throws were kept stays, and its paper opens as passed with an empty notebook.
 - The six papers can be sat in any order, and passing the sixth earns the diploma. The page opens at
   the first paper that hasn't been passed.
-- The diploma is offered whenever paper 6 is open and passed. The cap in the row of papers then
-  lists the first unpassed honors problem, and below it each passed one with its stars.
+- The diploma is offered whenever paper 6 is open and passed. Once it's earned, the cap in the row
+  of papers lists the first unpassed honors problem, and below it each passed one with its stars.
 
 ## What's proved
 
@@ -89,8 +89,8 @@ Questions and marks (aim, examiner, sitting, transcript):
   that's given. It passes an unpassed paper if and only if that's the exact number.
 - The first pass earns the stars that the rules above give for all the throws and hints in the
   sitting, which are those that were on offer.
-- No method of the transcript changes a mark, or takes back a throw or a hint. A throw or a hint
-  changes no other paper, and an old mark goes only to a paper that has none.
+- No method of the transcript changes a mark once it's earned, or takes back a throw or a hint. A
+  throw or a hint changes no other paper, and an old mark goes only to a paper that has none.
 - Each hint takes one star off the offer, but never the last. The first gives the power of a
   passing aim, and the second gives all of it.
 - The text that's saved reads back as the same transcript.
@@ -109,19 +109,21 @@ Questions and marks (aim, examiner, sitting, transcript):
 - **The game's state.** No proof says that game.stet gives the stage and the examiner the same
   throw. Two `tested claim`s there check it after every event of every page test.
 - **Saving.** No proof says that game.stet saves each throw and hint once, under the right paper.
-  Tests play drawn mixes of throws, hints, changes of paper and reloads in two tabs, in mid-air too, and compare the marks and
-  notebooks with a model. A browser has no lock on its storage, so of two saves that different tabs
-  make within a few milliseconds, one could be lost. If storage is full, the page says so, and keeps
-  the sitting until it's closed or there's room.
+  Tests play drawn mixes of throws, hints, changes of paper and reloads in two tabs, in mid-air too,
+  and compare the marks and notebooks with a model. That nothing shows before the count is only
+  tested too. A browser has no lock on its storage, so of two saves that different tabs make within
+  a few milliseconds, one could be lost. Only a spring or a hint saves a sitting. A browser that's
+  killed can lose its last minute of saves. If storage is full, the page says so, and holds the
+  sitting until there's room, unless it's closed or reloaded first.
 - **Drawing.** No claim says what a view draws. Page tests read back the basket, the verdict, the
   tree's troupes and each hat's dots after a throw on every paper. Others cover the hats' signs and
   halos, the animation, the forecast, the tree in words, the notebook and its headings, the
-  controls, saving, and the fit on a phone.
+  controls, saving, and the fit on phones from 320 pixels wide, upright or on their sides.
 - **The tree's layout.** Its columns, and the line from a waiting rabbit to the troupe that fetched it.
 - **The halls.** The course asks for 5, 7, 8, 3, 24 and 13, each with at least 30 passing aims, and
   the first 40 honors problems are steady.
-- **Progress.** When the diploma is earned, which honors problems are listed, and which paper
-  the page opens at.
+- **Progress.** When the diploma is earned, which honors problems are listed, and which paper the
+  page opens at.
 
 Nothing checks the colors, or how the sounds sound.
 
@@ -133,6 +135,6 @@ state, aiming.stet and keys.stet have the input, and site/src/views draws it all
 proofs' lemmas are in site/src/rules/proofs.
 
 The page uses Stet's look, icons, dialog, menus, tabs, tooltips, shortcuts, data_table, tree_view
-and zoomable. The pictured family tree is drawn by hand, since tree_view can't join two branches at a
-pairing hat, and tree_view tells the same tree in words. Toasts were left out, because the examiner
+and zoomable. The pictured family tree is drawn by hand, since tree_view can't join two branches at
+a pairing hat, and tree_view tells the same tree in words. Toasts were left out, because the examiner
 says all that there is to say.

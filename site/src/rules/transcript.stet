@@ -4,7 +4,7 @@ import ./aim { Aim }
 import ./cascade { throw }
 import ./examiner { Exam, Trial }
 import ./papers { course }
-import ./sitting { Sitting, Stars, forgets_nothing }
+import ./sitting { Hint, Sitting, Stars, forgets_nothing }
 
 // Before sittings were saved, the page kept only the best mark for each paper.
 pub data OldMarks { best: Map<Int, Stars> = Map() }
@@ -57,6 +57,8 @@ pub fn Transcript.take_hint(edit self, paper: Int, exam: Exam, aim: Aim) -> Aim 
   spec before = (old self).sitting(paper)
   claim @sitting(paper).stars_on_offer() == max(before.stars_on_offer() - 1, 1)
   claim @sitting(paper).throws == before.throws and @stars(paper) == before.stars
+  claim @sitting(paper).hint == if before.hint == :unasked { Hint.power } else { Hint.whole_aim }
+  claim result.power == exam.answer.power and (before.hint == :unasked or result == exam.answer)
   claim every other: Int {
     other == paper or @sitting(other) == (old self).sitting(other)
   }
