@@ -111,6 +111,20 @@ test "keys in the list of honors don't play the game behind it" {
   expect tab.is_enabled("Skip") and tab.count(role(:menu)) == 0
 }
 
+test "whatever lies under an honors problem, a double click on it only opens it" {
+  set_time_limit(120s)
+  (width, height) = each((844, 390), (360, 740))
+  tab = open_with_honors(20)
+  tab.resize(width, height)
+  for number in reverse 6..=21 {
+    tab.click("Honors")
+    tab.double_click(role(:menuitemradio, "Honors Problem {number}"))
+    expect text_of(tab, ".paper, .controls b") == "Honors Problem {number} | 45° | 7"
+    expect tab.is_disabled("Skip")
+    wait(1s)
+  }
+}
+
 test "a rabbit that's left waiting shows in its hat, in the tree and in the sum" {
   tab = open_tab("/")
   tab.click("Paper 3")
