@@ -24,7 +24,7 @@ fn Drag.has_moved_by(self, event: PointerEvent) -> Bool {
 pub var drag: Drag? = none
 
 pub fn press(event: PointerEvent) {
-  if event.button != 0 or game.phase == :flying or hold_off.running { return }
+  if event.button != 0 or game.phase == :flying or @is_held_off { return }
 
   // A second finger mustn't take the aim from the first.
   if @drag is some(drag) and drag.pointer != event.id { return }
@@ -67,11 +67,14 @@ task end_drag_at_new_paper {
   @drag = none
 }
 
-// The first half of a double click or tap can close a dialog, and leave the stage under the second.
-task hold_off_after_dialog {
+// The first half of a double click or tap can close a dialog or a menu, and leave the stage or a
+// slider under the second.
+pub live is_held_off = hold_off.running
+
+task hold_off_after_popup {
   loop {
-    // Every press is outside this while a dialog is open, and none is at other times.
-    await Window.wait_for_press_outside("html:not(:has(dialog))")
+    // Every press is outside this while one is open, and none is at other times.
+    await Window.wait_for_press_outside("html:not(:has(dialog, [role=menu]))")
     hold_off()
   }
 }

@@ -1,4 +1,5 @@
 import icons { Icon }
+import ../aiming
 import ../game
 import ../keys
 import ../rules/aim { Aim, highest_angle, lowest_angle, most_power }
@@ -12,7 +13,7 @@ fn press_in_slider(event: KeyEvent) {
 pub view Controls() {
   live is_flying = game.phase == :flying
 
-  <div class="controls">
+  <div class="controls" class.held-off={aiming.is_held_off}>
     <label on.keydown={press_in_slider(event)}>
       <span>"Angle " <b>"{game.aim.angle}°"</b></span>
       <input
