@@ -36,6 +36,21 @@ stage and the sliders take none, so that a double click doesn't fall through.
   its partner, at that troupe's speed. If none comes, it isn't counted.
 - Each troupe uses up one of a hat's dots. A hat with none left folds flat, and rabbits fly past
   it. Every throw starts with fresh hats.
+- Each hat has a letter, from A, left to right by its middle, with the higher first in a tie. It's
+  on the stage, in the family tree and in the tree's words.
+- A *spell* gives one hat another sign, and changes nothing else about it. Two hats at most are under
+  a spell, and a third is refused. Giving a hat its own sign lifts its spell. Spells cost no throw
+  and no star, and none is cast or lifted while a throw is in the air.
+- Changing among +1, −1 and pair keeps a throw's paths, unless it changes whether a troupe comes
+  out. Making or unmaking a ×2 changes them.
+- Casting or lifting keeps the aim, and readies the stage. The last throw's tree, words and sum stay
+  as they were thrown.
+- Spells stay on from throw to throw, and each browser tab has its own. Opening another paper,
+  reloading or taking a hint lifts them all.
+- A throw is saved with the spells that were on when it was sprung. Its line in the notebook gives
+  them, and aiming as for it puts on just those. A throw that was saved before spells has none.
+- The number asked for, the hints and the notebook's count of passing aims are about the hall with
+  no spells, so every paper can be passed without one.
 - The examiner first throws with all 780 aims, and prefers a *steady* total: two or more rabbits,
   from an aim that has five neighbors with the same result. Neighbors are within two degrees and
   one notch of power.
