@@ -24,6 +24,13 @@ test "each hat is drawn where it hangs, and leans the way that it throws" {
   }
 }
 
+test "each hat shows its letter, folded or not" {
+  tab = open_tab("/")
+  expect text_of(tab, ".hat .letter") == "E | A | B | D | C"
+  throw_at(tab, 45, 7)
+  expect text_of(tab, ".hat.spent .letter") == "B | D | C"
+}
+
 test "each halo is drawn as wide as its hat reaches" {
   expect open_tab("/").count(css(".hat .halo[r='{reach}']")) == 5
 }
@@ -65,7 +72,12 @@ test "on every paper, the basket, the verdict, the tree and each hat's dots tell
     expect text_of(tab, ".mark p").starts_with("Passed") == (cascade.total == paper.wish)
     expect tab.texts(css(".family .size")) == cascade.flights.map(it => "{it.troupe.rabbits}")
     for at, hat in hall {
-      pips = ".hat[transform='translate({hat.center.x} {hat.center.y})'] .pip"
+      drawn = ".hat[transform='translate({hat.center.x} {hat.center.y})']"
+      letter = text_of(tab, "{drawn} .letter")
+      expect tab.texts(css(".family .letter")).count(it => it == letter)
+        == cascade.flights.count(it => it.enters(at))
+
+      pips = "{drawn} .pip"
       expect tab.count(css(pips)) == hat.uses
       expect tab.count(css("{pips}.lit")) == hat.uses - cascade.flights.count(it => it.enters(at))
     }

@@ -4,6 +4,7 @@ import ./rules/aim { Aim }
 import ./rules/cascade { Cascade, throw }
 import ./rules/examiner { Trial }
 import ./rules/family { lineage }
+import ./rules/letters { letters_of }
 import ./rules/papers
 import ./rules/scene { before_throw, final_tick, scene_at }
 import ./rules/stage
@@ -31,6 +32,7 @@ pub live transcript = if @phase == :flying { @before_spring } else { @on_record 
 pub var paper_number = @on_record.first_unpassed()
 pub live paper = papers.paper(@paper_number)
 pub live exam = @paper.exam()
+pub live letters = letters_of(@exam.hall)
 pub live sitting = @transcript.sitting(@paper_number)
 
 pub var aim = opening_aim

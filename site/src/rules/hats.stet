@@ -1,4 +1,5 @@
 // The arithmetic of the hats. Rabbits travel in troupes, and a hat acts on a whole troupe at once.
+import json { Json }
 
 pub table Rule | sign: Str | title: Str {
   double       | "×2"      | "doubling hat"
@@ -6,6 +7,8 @@ pub table Rule | sign: Str | title: Str {
   swallow      | "−1"      | "hungry hat"
   pair         | "pair"    | "pairing hat"
 }
+
+pub Rule is Json
 
 // What a hat did with one troupe. It sent out `troupes` troupes, with `each` rabbits in each.
 pub type Trick {

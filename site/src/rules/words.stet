@@ -24,18 +24,19 @@ pub fn verdict(total: Int, target: Int) -> Text {
   }
 }
 
-pub fn fate(flight: Flight) -> Text {
+pub fn fate(flight: Flight, letters: [Text]) -> Text {
   troupe = flight.troupe.rabbits.with_noun("rabbit", "rabbits")
-  trick = flight.visit?.trick else return "{troupe} reached the basket"
+  visit = flight.visit else return "{troupe} reached the basket"
+  (trick, hat) = (visit.trick, letters[visit.hat])
   match trick.rule {
-    :double => "{troupe} doubled to {trick.released()}"
-    :companion => "{troupe} gained a companion"
-    :swallow if trick.troupes == 0 => "{troupe} was swallowed"
-    :swallow => "{troupe} lost one to a hungry hat"
-    :pair if trick.troupes == 0 => "{troupe} waited for a partner"
-    :pair if trick.leaves_one_waiting() => "{troupe} left one waiting"
-    :pair if trick.held_after < trick.held_before => "{troupe} fetched a waiting partner"
-    :pair => "{troupe} went through in pairs"
+    :double => "{troupe} doubled to {trick.released()} in {hat}"
+    :companion => "{troupe} gained a companion in {hat}"
+    :swallow if trick.troupes == 0 => "{troupe} was swallowed by {hat}"
+    :swallow => "{troupe} lost one to hungry hat {hat}"
+    :pair if trick.troupes == 0 => "{troupe} waited for a partner in {hat}"
+    :pair if trick.leaves_one_waiting() => "{troupe} left one waiting in {hat}"
+    :pair if trick.held_after < trick.held_before => "{troupe} fetched a waiting partner from {hat}"
+    :pair => "{troupe} went through {hat} in pairs"
   }
 }
 

@@ -8,7 +8,7 @@ fn fates(rule: Rule, arrivals: [Int]) -> List<Text> {
   for rabbits in arrivals {
     troupe = Troupe { rabbits, arc: Aim { angle: 45, power: 1 }.arc(), start: 0, parent: none }
     trick = charm.perform(rabbits)
-    told.push(fate(Flight { troupe, ticks: 1, visit: Visit { hat: 0, trick } }))
+    told.push(fate(Flight { troupe, ticks: 1, visit: Visit { hat: 1, trick } }, ["A", "G"]))
   }
 
   told
@@ -16,11 +16,14 @@ fn fates(rule: Rule, arrivals: [Int]) -> List<Text> {
 
 test "each thing that a pairing hat can do has its own words" {
   expect fates(:pair, [1, 2, 3, 3]) == [
-    "1 rabbit waited for a partner", "2 rabbits went through in pairs",
-    "3 rabbits fetched a waiting partner", "3 rabbits left one waiting",
+    "1 rabbit waited for a partner in G",
+    "2 rabbits went through G in pairs",
+    "3 rabbits fetched a waiting partner from G",
+    "3 rabbits left one waiting in G",
   ]
 }
 
 test "only a lone rabbit is said to be swallowed" {
-  expect fates(:swallow, [1, 2]) == ["1 rabbit was swallowed", "2 rabbits lost one to a hungry hat"]
+  expect fates(:swallow, [1, 2])
+    == ["1 rabbit was swallowed by G", "2 rabbits lost one to hungry hat G"]
 }

@@ -82,15 +82,16 @@ view Portrait(member: Member) {
     <g transform="translate(-9 2) scale(0.62)"><RabbitFace/></g>
     <text class="size" x="9" y="5.5">"{member.flight.troupe.rabbits}"</text>
     if member.flight.visit is some(visit) and game.tick >= member.flight.end() {
-      <SmallHat trick={visit.trick}/>
+      <SmallHat trick={visit.trick} letter={game.letters[visit.hat]}/>
     }
   </g>
 }
 
-view SmallHat(trick: Trick) {
+view SmallHat(trick: Trick, letter: Str) {
   <g class="rule-{trick.rule.name}" transform="translate(0 {hat_drop})">
     <path class="small-hat" d="M -21 -10 H 21 V -8 H 15 L 16 9 H -16 L -15 -8 H -21 Z"/>
     <text class="sign" y="4.5">{trick.rule.sign}</text>
+    <text class="letter" x="-25" y="7">{letter}</text>
     if trick.leaves_one_waiting() {
       <g class="waiting" transform="translate(23 7) scale(0.48)"><RabbitFace/></g>
     }

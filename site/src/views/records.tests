@@ -20,6 +20,7 @@ test "the family tree shows each troupe and hat, and adds up to the basket" {
   throw_at(tab, 60, 6)
   expect text_of(tab, ".family .size") == "1 | 1 | 1 | 1 | 2 | 1 | 2"
   expect text_of(tab, ".family .sign") == "×2 | +1 | ×2 | +1"
+  expect text_of(tab, ".family .letter") == "A | B | D | B"
   expect text_of(tab, ".family .landed") == "2 | 1 | 2"
   expect text_of(tab, ".sum > span") == "1 sprung | + 2 twins | + 2 added | = 5 in the basket"
 }
@@ -52,8 +53,12 @@ test "the tree in words tells of the left twin's line, and then of the right's" 
   expect tab.is_visible("When a throw has been counted, its story is told here.")
   throw_at(tab, 60, 6)
   expect tab.texts(role(:treeitem)) == [
-    "1 rabbit doubled to 2", "1 rabbit gained a companion", "2 rabbits reached the basket",
-    "1 rabbit doubled to 2", "1 rabbit reached the basket", "1 rabbit gained a companion",
+    "1 rabbit doubled to 2 in A",
+    "1 rabbit gained a companion in B",
+    "2 rabbits reached the basket",
+    "1 rabbit doubled to 2 in D",
+    "1 rabbit reached the basket",
+    "1 rabbit gained a companion in B",
     "2 rabbits reached the basket",
   ]
 

@@ -8,7 +8,7 @@ import ../rules/words { fate }
 fn branch(flights: [Flight], id: Size) -> Item {
   Item {
     id: "{id}",
-    label: fate(flights[id]),
+    label: fate(flights[id], game.letters),
     children: children(flights, id).map(child => branch(flights, child)),
     starts_open: true,
   }

@@ -52,7 +52,7 @@ view Cast() {
   <Student is_casting={game.phase == :flying}/>
   <Spring aim={game.aim} is_loaded={game.phase != :flying}/>
   for index, hat in game.exam.hall key index {
-    <HangingHat hat={hat} state={game.scene.hats[index]}/>
+    <HangingHat hat={hat} letter={game.letters[index]} state={game.scene.hats[index]}/>
   }
   for runner in game.scene.runners { <RunningRabbit runner={runner}/> }
   for flyer in game.scene.flyers { <Troupe flyer={flyer}/> }

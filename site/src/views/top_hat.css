@@ -16,6 +16,13 @@
 .rule-pair .sign { font-size: 19px; }
 .pip { fill: none; stroke: var(--glow); stroke-width: 1.5; opacity: 0.5; }
 .pip.lit { fill: var(--glow); opacity: 1; }
+.badge { fill: var(--cream); }
+.letter { fill: var(--ink); font: 700 21px var(--font-sans); text-anchor: middle; }
+
+/* On a phone the stage is drawn at a third of its size. */
+@container (width < 32rem) {
+  .badge { scale: 1.5; }
+}
 
 .busy .halo { fill-opacity: 0.4; }
 .busy .body { animation: gulp 0.36s ease-in-out infinite; }

@@ -3,8 +3,8 @@ import ../rules/hats { Rule }
 import ../rules/scene { HatState }
 import ./rabbit { RabbitFace }
 
-// A hat in the hall, with the halo that shows its reach and a pip for each of its uses.
-pub view HangingHat(hat: Hat, state: HatState) {
+// A hat in the hall, with its letter, the halo that shows its reach and a pip for each of its uses.
+pub view HangingHat(hat: Hat, letter: Str, state: HatState) {
   <g
     class="hat rule-{hat.rule.name}"
     class.busy={state.is_busy}
@@ -25,6 +25,9 @@ pub view HangingHat(hat: Hat, state: HatState) {
         r="5"
       />
     }
+    <g transform="translate(-40 36)">
+      <g class="badge"><circle r="13"/><text class="letter" dy="0.35em">{letter}</text></g>
+    </g>
   </g>
 }
 
