@@ -15,12 +15,15 @@ pub type Phase = aiming | flying | review
 
 const opening_aim = Aim { angle: 45, power: 7 }
 
-// These are apart, since a tab that still has the old page would drop what it doesn't know.
+// These are apart, since a tab that still has an old page would drop what it doesn't know. The
+// first two are only read.
 live old_marks = storage.slot("transcript", OldMarks {})
-live saved = storage.slot("sittings", Transcript())
+live old_sittings = storage.slot("sittings", Transcript())
+live saved = storage.slot("notebooks", Transcript())
 
 live on_record = {
   var all = @saved.value
+  all.inherit(@old_sittings.value)
   all.credit(@old_marks.value)
   all
 }
@@ -82,8 +85,10 @@ pub fn set_aim(chosen: Aim) {
 pub fn spring() {
   if @phase == :flying { return }
   @before_spring = @on_record
-  (marks, number, asked, thrown) = (@old_marks.value, @paper_number, @exam, @aim)
+  (earlier, marks) = (@old_sittings.value, @old_marks.value)
+  (number, asked, thrown) = (@paper_number, @exam, @aim)
   @saved.change(it => {
+    it.inherit(earlier)
     it.credit(marks)
     it.record(number, asked, thrown)
   })
@@ -101,8 +106,13 @@ pub fn finish() {
 
 pub fn ask_hint() {
   if not @can_ask_hint { return }
-  (number, asked, held) = (@paper_number, @exam, @aim)
-  set_aim(@saved.change(it => it.take_hint(number, asked, held)))
+  (earlier, number, asked, held) = (@old_sittings.value, @paper_number, @exam, @aim)
+  hinted = @saved.change(it => {
+    it.inherit(earlier)
+    it.take_hint(number, asked, held)
+  })
+
+  set_aim(hinted)
 }
 
 pub fn spotlight(flight: Size?) {

@@ -1,6 +1,8 @@
 import random
 import test_tabs { BrowserTab, css, open_blank_tab, open_tab, role, wait }
-import ./playing { mark_of, marks_of, notebook_of, take_aim, text_of, throw_at }
+import ./playing {
+  mark_of, marks_of, notebook_of, save_as_before_spells, take_aim, text_of, throw_at,
+}
 
 with test_tabs
 
@@ -84,10 +86,41 @@ test "a mark outlasts whatever a tab with the old page saves later" {
   expect marks_of(tab)[..3] == ["★★☆", "★☆☆", "☆☆☆"]
 }
 
+test "a sitting from before spells keeps its throws and its hint, and the next hint is the second" {
+  tab = open_tab("/")
+  save_as_before_spells(tab, 2, [(45, 7, 8), (50, 7, 6)], "power", 0)
+  tab.reload()
+  tab.click("Paper 2")
+  expect mark_of(tab) == "Throw 3, for ★★☆"
+  tab.click("Hint, for a star")
+  expect text_of(tab, ".speech") == "“Oh, very well: 75° at power 6.”"
+  throw_at(tab, 75, 6)
+  tab.reload()
+  tab.click("Paper 2")
+  expect notebook_of(tab) == ["1 45° 7 8", "2 50° 7 6", "3 75° 6 7"]
+  expect mark_of(tab) == "Passed ★☆☆"
+}
+
+test "a tab that still has the page from before spells adds its throws, each once, and wipes none" {
+  tab = open_tab("/")
+  save_as_before_spells(tab, 1, [(45, 7, 6)], "unasked", 0)
+  throw_at(tab, 20, 1)
+  save_as_before_spells(tab, 1, [(45, 7, 6), (60, 6, 5)], "unasked", 3)
+  expect mark_of(tab) == "Passed ★★★"
+  throw_at(tab, 21, 1)
+  rows: List<Text> = ["1 45° 7 6", "2 20° 1 1", "3 60° 6 5", "4 21° 1 1"]
+  expect notebook_of(tab) == rows
+
+  save_as_before_spells(tab, 1, [], "unasked", 0)
+  tab.reload()
+  tab.click("Paper 1")
+  expect notebook_of(tab) == rows and mark_of(tab) == "Passed ★★★"
+}
+
 test "a tab that hasn't heard of another's throws still counts them" {
   (first, elsewhere) = (open_tab("/"), open_tab("/", browser: "elsewhere"))
   for _ in 0..3 { throw_at(elsewhere, 45, 7) }
-  first.store(:local, "sittings", elsewhere.stored(:local, "sittings"), is_heard: false)
+  first.store(:local, "notebooks", elsewhere.stored(:local, "notebooks"), is_heard: false)
   expect mark_of(first) == "Throw 1, for ★★★"
   throw_at(first, 60, 6)
   expect mark_of(first) == "Passed ★★☆" and notebook_of(first).size == 4

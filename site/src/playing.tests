@@ -1,4 +1,5 @@
 // Steps and questions that the page tests share.
+import json
 import test_tabs { BoundingBox, BrowserTab, css }
 
 pub fn take_aim(tab: BrowserTab, angle: Int, power: Int) {
@@ -25,6 +26,22 @@ pub fn marks_of(tab: BrowserTab) -> List<Text> { tab.texts(css("nav .stars")) }
 pub fn notebook_of(tab: BrowserTab) -> List<Text> {
   tab.click("Notebook")
   tab.texts(css(".notebook tbody tr:has(button)")).reversed()
+}
+
+// Saves one sitting as the page before spells did. Each throw is an angle, a power and a total.
+pub fn save_as_before_spells(
+  tab: BrowserTab,
+  paper: Int,
+  throws: [(Int, Int, Int)],
+  hint: Str,
+  stars: Int,
+) {
+  lines = throws.map(((angle, power, total)) => {
+    json.fill(`{"aim":{"angle":?,"power":?},"total":?}`, angle, power, total)
+  })
+
+  sitting = "\{\"throws\":[{lines.join(",")}],\"hint\":\"{hint}\",\"stars\":{stars}}"
+  tab.store(:local, "sittings", "\{\"sittings\":[[{paper},{sitting}]]}")
 }
 
 pub fn is_within(inner: BoundingBox, outer: BoundingBox) -> Bool {

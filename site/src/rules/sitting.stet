@@ -37,6 +37,8 @@ pub type Sitting {
   pub readonly throws: List<Trial> = [],
   pub readonly hint: Hint = :unasked,
   pub readonly stars: Stars = 0,
+  // How many of the throws were taken over from a sitting that the page before spells saved.
+  pub readonly inherited: Size = 0,
 }
   claim every method { forgets_nothing(old self, self) }
 
@@ -68,7 +70,7 @@ pub fn Sitting.stars_on_offer(self) -> Stars {
 pub fn Sitting.record(edit self, exam: Exam, aim: Aim) {
   spec made = throw(exam.hall, aim.arc()).total
   claim @throws.size == old @throws.size + 1 and @throws.last() == Trial { aim, total: made }
-  claim @hint == old @hint
+  claim @hint == old @hint and @inherited == old @inherited
 
   // The exact number always passes, and nothing else does.
   claim (@stars > 0) == (old @stars > 0 or made == exam.target)
@@ -89,6 +91,28 @@ pub fn Sitting.credit(edit self, stars: Stars) {
   claim identical(self, Sitting { ..old self, stars: @stars })
 
   if not @is_passed() { @stars = stars }
+}
+
+// Each earlier throw is taken over once, and its hints and its mark stay.
+pub spec fn has_inherited(before: Sitting, after: Sitting, earlier: Sitting) -> Bool {
+  after.throws == before.throws + earlier.throws[min(before.inherited, earlier.throws.size)..]
+    and after.inherited == max(before.inherited, earlier.throws.size)
+    and hints_taken(after.hint) == max(hints_taken(before.hint), hints_taken(earlier.hint))
+    and after.stars == if before.stars > 0 { before.stars } else { earlier.stars }
+}
+
+// Takes over whatever is new in a sitting that the page before spells saved. A tab that still has
+// that page can go on adding to it.
+pub fn Sitting.inherit(edit self, earlier: Sitting) {
+  claim has_inherited(old self, self, earlier)
+
+  if earlier.throws.size > @inherited {
+    @throws.extend(earlier.throws[@inherited..])
+    @inherited = earlier.throws.size
+  }
+
+  if earlier.hint.cost > @hint.cost { @hint = earlier.hint }
+  @credit(earlier.stars)
 }
 
 pub fn Sitting.has_hint_left(self) -> Bool {

@@ -4,7 +4,7 @@ import ./aim { Aim }
 import ./cascade { throw }
 import ./examiner { Exam, Trial }
 import ./papers { course }
-import ./sitting { Hint, Sitting, Stars, forgets_nothing }
+import ./sitting { Hint, Sitting, Stars, forgets_nothing, has_inherited }
 
 // Before sittings were saved, the page kept only the best mark for each paper.
 pub data OldMarks { best: Map<Int, Stars> = Map() }
@@ -64,6 +64,17 @@ pub fn Transcript.take_hint(edit self, paper: Int, exam: Exam, aim: Aim) -> Aim 
   }
 
   @sittings.get_or_insert(paper, Sitting()).take_hint(exam, aim)
+}
+
+// Takes over whatever is new in a transcript that the page before spells saved.
+pub fn Transcript.inherit(edit self, earlier: Transcript) {
+  claim every paper: Int {
+    has_inherited((old self).sitting(paper), @sitting(paper), earlier.sitting(paper))
+  }
+
+  for paper, sitting in earlier.sittings {
+    @sittings.get_or_insert(paper, Sitting()).inherit(sitting)
+  }
 }
 
 // Each paper that has no mark yet takes its old one.
