@@ -2,11 +2,12 @@
 import storage
 import ./rules/aim { Aim }
 import ./rules/cascade { Cascade, throw }
-import ./rules/examiner { Trial }
 import ./rules/family { lineage }
 import ./rules/letters { letters_of }
 import ./rules/papers
 import ./rules/scene { before_throw, final_tick, scene_at }
+import ./rules/sitting { Attempt }
+import ./rules/spells { Spells }
 import ./rules/stage
 import ./rules/transcript { OldMarks, Transcript }
 
@@ -62,7 +63,7 @@ live last_tick = @cascade.map(thrown => final_tick(thrown)) else 0
 
 // The rules are proved one at a time. These say that they're all given the same throw.
 tested claim if @phase == :review {
-  @sitting.throws.get(@throw_number - 1) == Trial { aim: @aim, total: @scene.in_basket }
+  @sitting.throws.get(@throw_number - 1) == Attempt { aim: @aim, total: @scene.in_basket }
 }
 
 tested claim if @phase == :review { @is_triumph == (@scene.in_basket == @exam.target) }
@@ -90,7 +91,7 @@ pub fn spring() {
   @saved.change(it => {
     it.inherit(earlier)
     it.credit(marks)
-    it.record(number, asked, thrown)
+    it.record(number, asked, thrown, Spells())
   })
 
   @throw_number = @on_record.sitting(number).throws.size

@@ -1,5 +1,4 @@
 // How the examiner chooses the number to ask for.
-import json { Json }
 import ./aim { Aim, every_aim }
 import ./cascade { throw }
 import ./hall { Hat }
@@ -8,7 +7,6 @@ import ./hall { Hat }
 const several = 5
 
 pub data Trial { aim: Aim, total: Int }
-pub Trial is Json
 
 // `answer` is one of the aims that give the target.
 pub type Exam {

@@ -2,7 +2,8 @@
 import json { Json }
 import ./aim { Aim }
 import ./cascade { throw }
-import ./examiner { Exam, Trial }
+import ./examiner { Exam }
+import ./spells { Spells }
 
 // No stars means that the paper hasn't been passed.
 pub type Stars = Int where 0 <= it <= 3
@@ -32,9 +33,13 @@ spec fn mark(attempt: Int, hints: Int) -> Int {
   }
 }
 
+// One line of the notebook. A throw that was saved before there were spells had none.
+pub data Attempt { aim: Aim, spells: Spells = Spells(), total: Int }
+pub Attempt is Json
+
 // It's saved, so it doesn't hold its exam, which is worked out afresh from the paper's number.
 pub type Sitting {
-  pub readonly throws: List<Trial> = [],
+  pub readonly throws: List<Attempt> = [],
   pub readonly hint: Hint = :unasked,
   pub readonly stars: Stars = 0,
   // How many of the throws were taken over from a sitting that the page before spells saved.
@@ -67,9 +72,10 @@ pub fn Sitting.stars_on_offer(self) -> Stars {
   max(for_throws - @hint.cost, 1)
 }
 
-pub fn Sitting.record(edit self, exam: Exam, aim: Aim) {
-  spec made = throw(exam.hall, aim.arc()).total
-  claim @throws.size == old @throws.size + 1 and @throws.last() == Trial { aim, total: made }
+pub fn Sitting.record(edit self, exam: Exam, aim: Aim, spells: Spells) {
+  spec made = throw(spells.over(exam.hall), aim.arc()).total
+  claim @throws.size == old @throws.size + 1
+    and @throws.last() == Attempt { aim, spells, total: made }
   claim @hint == old @hint and @inherited == old @inherited
 
   // The exact number always passes, and nothing else does.
@@ -80,9 +86,9 @@ pub fn Sitting.record(edit self, exam: Exam, aim: Aim) {
   claim if old @stars == 0 and @stars > 0 { @stars == (old self).stars_on_offer() }
   claim @stars_on_offer() <= (old self).stars_on_offer()
 
-  total = throw(exam.hall, aim.arc()).total
+  total = throw(spells.over(exam.hall), aim.arc()).total
   if total == exam.target and not @is_passed() { @stars = @stars_on_offer() }
-  @throws.push(Trial { aim, total })
+  @throws.push(Attempt { aim, spells, total })
 }
 
 // Takes a mark that was earned before throws were saved.

@@ -2,9 +2,10 @@
 import json { Json }
 import ./aim { Aim }
 import ./cascade { throw }
-import ./examiner { Exam, Trial }
+import ./examiner { Exam }
 import ./papers { course }
-import ./sitting { Hint, Sitting, Stars, forgets_nothing, has_inherited }
+import ./sitting { Attempt, Hint, Sitting, Stars, forgets_nothing, has_inherited }
+import ./spells { Spells }
 
 // Before sittings were saved, the page kept only the best mark for each paper.
 pub data OldMarks { best: Map<Int, Stars> = Map() }
@@ -35,9 +36,9 @@ pub fn Transcript.stars(self, paper: Int) -> Stars {
   @sittings.get(paper)?.stars else 0
 }
 
-pub fn Transcript.record(edit self, paper: Int, exam: Exam, aim: Aim) {
+pub fn Transcript.record(edit self, paper: Int, exam: Exam, aim: Aim, spells: Spells) {
   spec before = (old self).sitting(paper)
-  spec made = Trial { aim, total: throw(exam.hall, aim.arc()).total }
+  spec made = Attempt { aim, spells, total: throw(spells.over(exam.hall), aim.arc()).total }
   claim @sitting(paper).throws == before.throws + [made] and @sitting(paper).hint == before.hint
   claim @stars(paper)
     == if before.stars == 0 and made.total == exam.target {
@@ -50,7 +51,7 @@ pub fn Transcript.record(edit self, paper: Int, exam: Exam, aim: Aim) {
     other == paper or @sitting(other) == (old self).sitting(other)
   }
 
-  @sittings.get_or_insert(paper, Sitting()).record(exam, aim)
+  @sittings.get_or_insert(paper, Sitting()).record(exam, aim, spells)
 }
 
 pub fn Transcript.take_hint(edit self, paper: Int, exam: Exam, aim: Aim) -> Aim {
