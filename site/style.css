@@ -29,7 +29,7 @@ h2, h3 { font-family: var(--font-heading); }
   .records th button { gap: 0.1rem; padding-inline: 0.2rem; font-size: 0.72rem; }
 }
 
-.honors-list { border-color: var(--edge); background: var(--panel); }
+.honors-list, .sign-list { border-color: var(--edge); background: var(--panel); }
 
 /* A story can be twenty generations deep, so its indents take half the width at most, and lines wrap. */
 .story .tree-arrow { width: auto; padding-inline-start: calc(0.375rem + var(--depth) * 2.5cqw); }

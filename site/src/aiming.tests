@@ -140,6 +140,9 @@ test "however a dialog is closed, a double press stays off the stage, and a late
   )
 
   tab = open_tab("/")
+
+  // In a taller window, this button is over the spells, and not over a slider.
+  if closer == "Back to the hall" { tab.resize(1100, 590) }
   tab.click("Paper 6")
   throw_at(tab, 32, 7)
   tab.click(opener)
@@ -157,6 +160,25 @@ test "however a dialog is closed, a double press stays off the stage, and a late
   wait(600ms)
   press_on(tab, place, by_finger)
   expect aim_of(tab) != aim and not is_flying(tab)
+}
+
+test "a double press that closes the help stays off the spells under it" {
+  by_finger = each(false, true)
+  tab = open_tab("/")
+  tab.click("How to play")
+  wait(1s)
+  tab.hover(css("dialog .primary"))
+  place = tab.bounding_box("Back to the hall")
+  if by_finger {
+    for _ in 0..2 { press_on(tab, place, by_finger) }
+  } else {
+    tab.double_click("Back to the hall")
+  }
+
+  expect tab.count(css("dialog, [role=menu]")) == 0
+  wait(600ms)
+  press_on(tab, place, by_finger)
+  expect tab.count(css("[role=menu]")) == 1
 }
 
 test "Space in the middle of a drag makes one throw" {

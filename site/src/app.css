@@ -1,6 +1,6 @@
 .page {
   /* The stage is as wide as it can be while its controls stay in the window. */
-  --stage-width: max(34rem, (100dvh - 9.75rem) * 840 / 680);
+  --stage-width: max(34rem, (100dvh - 13.15rem) * 840 / 680);
   --secondary: var(--edge);
   min-height: 100dvh;
   padding: 0 1.25rem 0.75rem;
@@ -22,7 +22,7 @@ main {
   gap: 0.75rem 1.25rem;
 }
 
-.play { grid-area: play; display: grid; gap: 0.9rem; align-content: start; }
+.play { container-type: inline-size; grid-area: play; display: grid; gap: 0.9rem; align-content: start; }
 
 @media (max-width: 56rem) {
   .page { padding-inline: 0.6rem; }
@@ -42,14 +42,16 @@ main {
     grid-template:
       "stage desk" 1fr
       "stage controls" auto
+      "stage wand" auto
       "records records" calc(100dvh - 1.5rem)
       / var(--stage-width) minmax(0, 1fr);
     gap: 0.5rem 0.75rem;
   }
 
-  .play { display: contents; }
+  .play { container-type: normal; display: contents; }
   main :global(.proscenium) { grid-area: stage; align-self: start; }
   main :global(.desk) { gap: 0.5rem; padding: 0.25rem 0.6rem; }
   main :global(.controls) { grid-area: controls; grid-template-columns: 3fr 2fr; row-gap: 0.25rem; }
+  main :global(section.wand) { grid-area: wand; }
   main :global(.records) { height: auto; min-height: 0; }
 }

@@ -8,6 +8,7 @@ import ./views/help { HelpButton }
 import ./views/records { Records }
 import ./views/syllabus { Syllabus }
 import ./views/theater { Theater }
+import ./views/wand { Wand }
 
 view Page() {
   <div class="page dark" on.keydown={keys.press(event)}>
@@ -18,7 +19,7 @@ view Page() {
     </header>
     <main>
       <Desk/>
-      <section class="play" aria-label="The hall"><Theater/><Controls/></section>
+      <section class="play" aria-label="The hall"><Theater/><Controls/><Wand/></section>
       <Records/>
     </main>
     <Tooltips/>

@@ -3,6 +3,7 @@ import storage
 import ./rules/aim { Aim }
 import ./rules/cascade { Cascade, throw }
 import ./rules/family { lineage }
+import ./rules/hats { Rule }
 import ./rules/letters { letters_of }
 import ./rules/papers
 import ./rules/scene { before_throw, final_tick, scene_at }
@@ -42,6 +43,13 @@ pub live sitting = @transcript.sitting(@paper_number)
 pub var aim = opening_aim
 pub var phase = Phase.aiming
 
+// `hall` is what the stage shows, where the exam's own has no spells.
+pub var spells = Spells()
+pub live hall = @spells.over(@exam.hall)
+
+// The hat that has just been refused a third spell.
+pub var refused_hat: Size? = none
+
 // This tab's latest throw, its number in the notebook, and how many of its ticks have been shown.
 pub var cascade: Cascade? = none
 pub var throw_number = 0
@@ -52,9 +60,9 @@ pub live tick = if @phase == :flying { @clock.to_int_clamped() } else { @last_ti
 pub var lit_flights: List<Size> = []
 
 pub live scene = if @phase != :aiming and @cascade is some(thrown) {
-  scene_at(@exam.hall, thrown, @tick, fraction: @clock - @clock.floor())
+  scene_at(@hall, thrown, @tick, fraction: @clock - @clock.floor())
 } else {
-  before_throw(@exam.hall)
+  before_throw(@hall)
 }
 
 pub live is_triumph = @phase == :review and @cascade?.total == @exam.target
@@ -63,41 +71,66 @@ live last_tick = @cascade.map(thrown => final_tick(thrown)) else 0
 
 // The rules are proved one at a time. These say that they're all given the same throw.
 tested claim if @phase == :review {
-  @sitting.throws.get(@throw_number - 1) == Attempt { aim: @aim, total: @scene.in_basket }
+  @sitting.throws.get(@throw_number - 1)
+    == Attempt { aim: @aim, spells: @spells, total: @scene.in_basket }
 }
 
 tested claim if @phase == :review { @is_triumph == (@scene.in_basket == @exam.target) }
+
+// Until the stage is readied again, its signs are those that the throw was flown with.
+tested claim if @phase != :aiming and @cascade is some(thrown) {
+  thrown.flights.all(it => if it.visit is some(visit) {
+    visit.trick.rule == @hall[visit.hat].rule
+  } else {
+    true
+  })
+}
 
 pub fn open_paper(number: Int) {
   if number == @paper_number { return }
   @paper_number = number
   @cascade = none
   @phase = :aiming
-  set_aim(opening_aim)
+  ready_stage(opening_aim, Spells())
 }
 
-pub fn set_aim(chosen: Aim) {
+// This is the only way that the aim or the spells change.
+fn ready_stage(aim: Aim, spells: Spells) {
   if @phase == :flying { return }
-  @aim = chosen
+  @aim = aim
+  @spells = spells
   @phase = :aiming
   @lit_flights = []
+  @refused_hat = none
+}
+
+pub fn set_aim(chosen: Aim) { ready_stage(chosen, @spells) }
+
+pub fn cast(hat: Size, rule: Rule) {
+  var wanted = copy @spells
+  if wanted.cast(@exam.hall, hat, rule) { ready_stage(@aim, wanted) } else { @refused_hat = hat }
+}
+
+pub fn lift_spells() {
+  if not @spells.is_empty() { ready_stage(@aim, Spells()) }
 }
 
 pub fn spring() {
   if @phase == :flying { return }
   @before_spring = @on_record
   (earlier, marks) = (@old_sittings.value, @old_marks.value)
-  (number, asked, thrown) = (@paper_number, @exam, @aim)
+  (number, asked, thrown, under) = (@paper_number, @exam, @aim, @spells)
   @saved.change(it => {
     it.inherit(earlier)
     it.credit(marks)
-    it.record(number, asked, thrown, Spells())
+    it.record(number, asked, thrown, under)
   })
 
   @throw_number = @on_record.sitting(number).throws.size
-  @cascade = throw(@exam.hall, @aim.arc())
+  @cascade = throw(@hall, @aim.arc())
   @clock = 0.0
   @lit_flights = []
+  @refused_hat = none
   @phase = :flying
 }
 

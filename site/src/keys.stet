@@ -1,4 +1,5 @@
 // The keyboard's shortcuts.
+import browser
 import widgets/shortcuts { Command }
 import ./aiming
 import ./game
@@ -28,13 +29,16 @@ pub fn press(event: KeyEvent) {
   }
 }
 
+// Makes the keys play again. Window.focus would scroll a phone away from what was pressed.
+pub fn return_to_stage() { document.element("#stage").focus(prevent_scroll: true) }
+
 // This is for an element that holds buttons, which Space has to press as usual.
 pub fn keep_space(event: KeyEvent) {
   if event.key == " " { event.stop_propagation() }
 }
 
-// This is for an element that holds tabs, trees or tables, which have their own uses for the arrows
-// and Space.
+// This is for an element that holds tabs, menus, trees or tables, which have their own uses for the
+// arrows and Space.
 pub fn keep_all_but_escape(event: KeyEvent) {
   if event.key != "Escape" { event.stop_propagation() }
 }

@@ -14,6 +14,19 @@ pub fn throw_at(tab: BrowserTab, angle: Int, power: Int) {
   tab.click("Skip")
 }
 
+// Gives a hat a sign, with the mouse.
+pub fn cast_on(tab: BrowserTab, letter: Str, sign: Str) {
+  tab.click("Hat {letter}")
+  tab.click(css("[role=menu] b", text: sign))
+}
+
+// The hats that the stage marks as under a spell, as in "E pair, F +1".
+pub fn spells_of(tab: BrowserTab) -> Text {
+  (letters, signs) =
+    (tab.texts(css(".hat:has(.spell) .letter")), tab.texts(css(".hat:has(.spell) .sign")))
+  List.filled_by(letters.size, at => "{letters[at]} {signs[at]}").sorted().join(", ")
+}
+
 pub fn text_of(tab: BrowserTab, selector: Str) -> Text { tab.texts(css(selector)).join(" | ") }
 
 // What the desk says has been earned, or is on offer.

@@ -1,5 +1,4 @@
 // The parchment beside the stage.
-import browser
 import widgets/tabs
 import ../game
 import ../keys
@@ -17,16 +16,13 @@ table Sheet | title: Str {
   notebook  | "Notebook"
 }
 
-live rules_in_hall = Rule.all.filter(rule => game.exam.hall.any(hat => hat.rule == rule))
-
-// A click or a tap on a tab ends in a mouseup, and a key doesn't, so a keyboard stays in the tabs.
-// Window.focus would scroll a phone away from the sheet that was asked for.
-fn return_to_stage() { document.element("#stage").focus(prevent_scroll: true) }
+live rules_in_hall = Rule.all.filter(rule => game.hall.any(hat => hat.rule == rule))
 
 pub view Records() {
   var sheet = Sheet.tree
 
   <section class="records light" aria-label="Records" on.keydown={keys.keep_all_but_escape(event)}>
+    // A click or a tap ends in a mouseup, and a key doesn't, so a keyboard stays in the tabs.
     <tabs.Tabs
       id="sheets"
       class="tabs"
@@ -34,7 +30,7 @@ pub view Records() {
       items={Sheet.all}
       selected={@sheet}
       on.select={@sheet = value}
-      on.mouseup={return_to_stage()}
+      on.mouseup={keys.return_to_stage()}
     >
       view label(tab) { {tab.title} }
     </tabs.Tabs>

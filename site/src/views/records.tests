@@ -156,7 +156,7 @@ test "after a click or a tap on any tab, wherever the focus was, every key plays
 test "someone who reaches the tabs by keyboard moves among them with the arrows" {
   tab = open_tab("/")
   tab.click("Family tree")
-  tab.focus("Skip")
+  tab.focus("Lift all spells")
   tab.press("tab")
   for (key, title) in [
     ("right", "In words"), ("enter", "In words"), ("right", "Notebook"), ("space", "Notebook"),

@@ -23,7 +23,7 @@ pub view Theater() {
       viewBox="0 0 {stage.width} {stage.height}"
       role="img"
       tabindex="0"
-      aria-label="A hall of {game.exam.hall.size} hats"
+      aria-label="A hall of {game.hall.size} hats"
       on.pointerdown={aiming.press(event)}
       on.pointermove={aiming.move(event)}
       on.pointerup={aiming.release(event)}
@@ -38,7 +38,7 @@ pub view Theater() {
       }
       <Cast/>
       if game.phase == :aiming and aiming.drag?.is_armed != false {
-        <Foresight hall={game.exam.hall} aim={game.aim}/>
+        <Foresight hall={game.hall} aim={game.aim}/>
       }
       if aiming.drag?.is_armed == true { <Handle aim={game.aim}/> }
       <Curtains/>
@@ -51,13 +51,18 @@ pub view Theater() {
 view Cast() {
   <Student is_casting={game.phase == :flying}/>
   <Spring aim={game.aim} is_loaded={game.phase != :flying}/>
-  for index, hat in game.exam.hall key index {
-    <HangingHat hat={hat} letter={game.letters[index]} state={game.scene.hats[index]}/>
+  for index, hat in game.hall key index {
+    <HangingHat
+      hat={hat}
+      letter={game.letters[index]}
+      is_under_spell={game.spells.rule_for(index) is not none}
+      state={game.scene.hats[index]}
+    />
   }
   for runner in game.scene.runners { <RunningRabbit runner={runner}/> }
   for flyer in game.scene.flyers { <Troupe flyer={flyer}/> }
   <Basket count={game.scene.in_basket} target={game.exam.target}/>
   if game.phase == :flying and game.cascade is some(cascade) {
-    <Captions hall={game.exam.hall} cascade={cascade} now={game.tick}/>
+    <Captions hall={game.hall} cascade={cascade} now={game.tick}/>
   }
 }

@@ -17,6 +17,7 @@
 .pip { fill: none; stroke: var(--glow); stroke-width: 1.5; opacity: 0.5; }
 .pip.lit { fill: var(--glow); opacity: 1; }
 .badge { fill: var(--cream); }
+.spell { fill: var(--gold); stroke: var(--cream); stroke-width: 1.5; stroke-linejoin: round; }
 .letter { fill: var(--ink); font: 700 21px var(--font-sans); text-anchor: middle; }
 
 /* On a phone the stage is drawn at a third of its size. */

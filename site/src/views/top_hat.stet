@@ -4,7 +4,7 @@ import ../rules/scene { HatState }
 import ./rabbit { RabbitFace }
 
 // A hat in the hall, with its letter, the halo that shows its reach and a pip for each of its uses.
-pub view HangingHat(hat: Hat, letter: Str, state: HatState) {
+pub view HangingHat(hat: Hat, letter: Str, is_under_spell: Bool, state: HatState) {
   <g
     class="hat rule-{hat.rule.name}"
     class.busy={state.is_busy}
@@ -28,6 +28,11 @@ pub view HangingHat(hat: Hat, letter: Str, state: HatState) {
     <g transform="translate(-40 36)">
       <g class="badge"><circle r="13"/><text class="letter" dy="0.35em">{letter}</text></g>
     </g>
+    if is_under_spell {
+      <g transform="translate(42 34)">
+        <path class="badge spell" d="M 0 -19 Q 3 -3 19 0 Q 3 3 0 19 Q -3 3 -19 0 Q -3 -3 0 -19"/>
+      </g>
+    }
   </g>
 }
 
