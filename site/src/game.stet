@@ -107,6 +107,7 @@ fn ready_stage(aim: Aim, spells: Spells) {
 pub fn set_aim(chosen: Aim) { ready_stage(chosen, @spells) }
 
 pub fn cast(hat: Size, rule: Rule) {
+  if @phase == :flying { return }
   var wanted = copy @spells
   if wanted.cast(@exam.hall, hat, rule) { ready_stage(@aim, wanted) } else { @refused_hat = hat }
 }

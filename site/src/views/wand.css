@@ -31,7 +31,7 @@
 .hat-button b { font-size: 0.95rem; }
 .hat-button:hover:enabled { filter: brightness(1.2); }
 .hat-button:disabled { opacity: 0.45; }
-.hat-button:has(.spell-mark) { border: 2px solid var(--gold); }
+.hat-button:has(.spell-mark) { border-color: var(--gold); box-shadow: inset 0 0 0 1px var(--gold); }
 .spell-mark { position: absolute; top: -0.4rem; right: -0.25rem; display: flex; color: var(--night); font-size: 1rem; }
 .spell-mark :global(svg) { fill: var(--gold); stroke-width: 1; }
 .chip-sign { width: 2.4rem; border-radius: 4px; background: var(--silk); color: #fff; text-align: center; }

@@ -1,5 +1,7 @@
 import test_tabs { BrowserTab, css, open_tab, role, wait }
-import ../playing { cast_on, mark_of, spells_of, take_aim, text_of, throw_at }
+import ../playing {
+  cast_on, mark_of, save_as_before_spells, spells_of, take_aim, text_of, throw_at,
+}
 
 with test_tabs
 
@@ -92,4 +94,133 @@ test "spells can be cast on a passed paper, and only another paper or a reload l
   expect spells_of(tab) == ""
   tab.click("Paper 1")
   expect spells_of(tab) == "" and mark_of(tab) == "Passed ★★★"
+}
+
+test "nothing is cast or lifted while a throw is in the air" {
+  tab = open_tab("/")
+  cast_on(tab, "B", "pair")
+  tab.click("Spring!")
+  wait(1s)
+  expect tab.count(css(".hat-button:disabled")) == 5 and tab.is_disabled("Lift all spells")
+  tab.press_in("Lift all spells", "enter")
+  expect spells_of(tab) == "B pair" and tab.is_enabled("Skip")
+  tab.click("Skip")
+  expect basket_of(tab) == "4 of 5" and tab.count(css(".hat-button:disabled")) == 0
+}
+
+test "a menu that's left open as a drag throws casts nothing" {
+  tab = open_tab("/")
+  tab.finger_down(css("#stage"), 400.0, 400.0)
+  tab.finger_move(css("#stage"), 254.0, 334.0)
+  tab.press_in("Hat A", "enter")
+  tab.finger_up()
+  expect tab.is_enabled("Skip") and tab.count(role(:menu)) == 1
+  for key in ["end", "enter"] { tab.press(key) }
+  expect spells_of(tab) == "" and tab.is_enabled("Skip")
+  tab.click("Skip")
+  expect basket_of(tab) == "5 of 5"
+}
+
+fn tab_to(tab: BrowserTab, target: Str, key: Str = "tab") {
+  for _ in 0..40 {
+    if tab.is_focused(target) { return }
+    tab.press(key)
+  }
+
+  panic("the keyboard can't reach {target}")
+}
+
+test "spells are cast by keyboard alone, on a paper that was saved before there were any" {
+  (opener, picker) =
+    each(("enter", "enter"), ("space", "space"), ("down", "enter"), ("up", "space"))
+  tab = open_tab("/")
+  save_as_before_spells(tab, 2, [(45, 7, 8)], "power", 0)
+  tab.reload()
+  tab_to(tab, "Paper 2")
+  tab.press("enter")
+  expect mark_of(tab) == "Throw 2, for ★★☆"
+  for hat in ["Hat E", "Hat F"] {
+    tab_to(tab, hat)
+    for key in [opener, "home", "down", "down", "down", picker] { tab.press(key) }
+    expect tab.is_focused(hat) and tab.is_disabled("Skip")
+  }
+
+  expect spells_of(tab) == "E pair, F pair" and text_of(tab, ".controls b") == "45° | 7"
+  expect tab.attribute("Hat E", "aria-description") == "pair, under a spell"
+  tab_to(tab, "Spring!", key: "shift+tab")
+  for key in ["space", "escape"] { tab.press(key) }
+  expect basket_of(tab) == "7 of 7" and mark_of(tab) == "Passed ★★☆"
+
+  tab_to(tab, "Lift all spells")
+  tab.press(picker)
+  expect spells_of(tab) == "" and tab.is_focused("Lift all spells") and tab.is_disabled("Skip")
+}
+
+fn press(tab: BrowserTab, target: Str, by_finger: Bool) {
+  wait(1s)
+  if by_finger { tab.tap(target) } else { tab.click(target) }
+}
+
+test "after a pointer casts, lifts or is refused, the page stays put and every key plays" {
+  set_time_limit(120s)
+  by_finger = each(false, true)
+  tab = open_tab("/")
+  tab.click("Turn sound off")
+  tab.resize(360, 640)
+  tab.scroll_by(css(".controls"), 0.0, 450.0)
+  place = tab.bounding_box("Hat A")
+  for (button, spells) in [
+    ("Hat A", "A pair"), ("Hat B", "A pair, B pair"), ("Hat C", "A pair, B pair"),
+    ("Lift all spells", ""),
+  ] {
+    press(tab, button, by_finger)
+    if button.starts_with("Hat") { press(tab, "pair pairing hat", by_finger) }
+    expect spells_of(tab) == spells and tab.is_disabled("Skip")
+    for key in ["up", "left", "space"] { tab.press(key) }
+    expect text_of(tab, ".controls b") == "46° | 6" and tab.is_enabled("Skip")
+    for key in ["escape", "down", "right"] { tab.press(key) }
+    expect tab.bounding_box("Hat A") == place
+  }
+}
+
+test "whatever lies under a sign, a double press on it only casts" {
+  set_time_limit(120s)
+  by_finger = each(false, true)
+  (width, height) = each((1280, 800), (844, 390))
+  tab = open_tab("/")
+  tab.resize(width, height)
+  tab.click("Paper 6")
+  var covers_spring = false
+  for letter in ["B", "F"] {
+    for sign in ["×2", "+1", "pair", "−1"] {
+      tab.click("Hat {letter}")
+      wait(1s)
+      item = css("[role=menu] b", text: sign)
+      place = tab.bounding_box(item)
+      if place.overlaps(tab.bounding_box("Spring!")) { covers_spring = true }
+      if by_finger {
+        for _ in 0..2 {
+          tab.finger_down(css("html"), place.x + place.width / 2.0, place.y + place.height / 2.0)
+          tab.finger_up()
+        }
+      } else {
+        tab.double_click(item)
+      }
+
+      expect text_of(tab, "[aria-label='Hat {letter}'] span") == sign
+      expect text_of(tab, ".controls b") == "45° | 7" and tab.is_disabled("Skip")
+      expect mark_of(tab) == "Throw 1, for ★★★"
+      wait(1s)
+    }
+  }
+
+  expect covers_spring
+}
+
+test "a press on a hat only aims" {
+  tab = open_tab("/")
+  tab.finger_down(css("#stage"), 269.0, 325.0)
+  tab.finger_up()
+  expect text_of(tab, ".controls b") == "58° | 6" and tab.is_disabled("Skip")
+  expect spells_of(tab) == "" and tab.count(role(:menu)) == 0
 }
