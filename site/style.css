@@ -20,13 +20,15 @@ h2, h3 { font-family: var(--font-heading); }
 .records .zoomable-buttons button { background: #ecdcb9; }
 .records :is(table, tr, td) { background: none; }
 .records th { background: #f1e4c6; }
-.records :is(th, td) { padding-inline: 0 0.375rem; }
+.records :is(th, td) { padding-inline: 0 var(--cell-gap); }
+.records table { --cell-gap: 0.375rem; min-width: 0; table-layout: auto; }
+.records :is(th, td):nth-child(4) { padding-left: 0.375rem; text-align: center; }
 
-/* The notebook's own widths need 360 pixels. */
-@media (width < 22.5rem) {
-  .records table { min-width: 0; table-layout: auto; }
-  .records th { width: auto; }
-  .records th button { gap: 0.1rem; padding-inline: 0.2rem; font-size: 0.72rem; }
+/* A heading keeps room for its sort arrow even when that's hidden, and all six must fit a phone. */
+@container (width < 26rem) {
+  .records table { --cell-gap: 0.125rem; }
+  .records th { width: auto; font-size: 0.72rem; }
+  .records th button { gap: 0; margin-inline: 0; padding-inline: 0; font-size: inherit; }
 }
 
 .honors-list, .sign-list { border-color: var(--edge); background: var(--panel); }

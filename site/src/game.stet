@@ -106,6 +106,11 @@ fn ready_stage(aim: Aim, spells: Spells) {
 
 pub fn set_aim(chosen: Aim) { ready_stage(chosen, @spells) }
 
+pub fn aim_as_for(number: Int) {
+  made = @sitting.throws[number - 1]
+  ready_stage(made.aim, made.spells)
+}
+
 pub fn cast(hat: Size, rule: Rule) {
   if @phase == :flying { return }
   var wanted = copy @spells

@@ -1,7 +1,8 @@
 import random
 import test_tabs { BrowserTab, css, open_blank_tab, open_tab, role, wait }
 import ./playing {
-  mark_of, marks_of, notebook_of, save_as_before_spells, take_aim, text_of, throw_at,
+  cast_on, mark_of, marks_of, notebook_of, save_as_before_spells, spells_of, take_aim, text_of,
+  throw_at,
 }
 
 with test_tabs
@@ -86,6 +87,38 @@ test "a mark outlasts whatever a tab with the old page saves later" {
   expect marks_of(tab)[..3] == ["★★☆", "★☆☆", "☆☆☆"]
 }
 
+test "a throw is saved with its spells as it's sprung, and aiming as for it puts on just those" {
+  tab = open_tab("/")
+  cast_on(tab, "B", "pair")
+  tab.click("Spring!")
+  wait(1s)
+  tab.reload()
+  expect spells_of(tab) == "" and notebook_of(tab) == ["1 45° 7 B pair 4"]
+  throw_at(tab, 20, 1)
+
+  cast_on(tab, "E", "×2")
+  cast_on(tab, "A", "−1")
+  tab.click("Spring!")
+  tab.click("Skip")
+  tab.click("Aim as for throw 1")
+  expect spells_of(tab) == "B pair"
+  for key in ["space", "escape"] { tab.press(key) }
+  expect text_of(tab, ".basket .count") == "4 of 5"
+  tab.click("Aim as for throw 2")
+  expect spells_of(tab) == ""
+  expect notebook_of(tab)
+    == ["1 45° 7 B pair 4", "2 20° 1 1", "3 20° 1 A −1 E ×2 1", "4 45° 7 B pair 4"]
+}
+
+test "each tab has its own spells, and both notebooks have each throw's" {
+  (first, second) = (open_tab("/"), open_tab("/"))
+  cast_on(first, "B", "×2")
+  for tab in [second, first] { throw_at(tab, 45, 7) }
+  for tab in [second, first] { expect notebook_of(tab) == ["1 45° 7 6", "2 45° 7 B ×2 11"] }
+  expect spells_of(first) == "B ×2" and spells_of(second) == ""
+  expect second.texts(css(".hat-button span"))[1] == "+1"
+}
+
 test "a sitting from before spells keeps its throws and its hint, and the next hint is the second" {
   tab = open_tab("/")
   save_as_before_spells(tab, 2, [(45, 7, 8), (50, 7, 6)], "power", 0)
@@ -104,11 +137,12 @@ test "a sitting from before spells keeps its throws and its hint, and the next h
 test "a tab that still has the page from before spells adds its throws, each once, and wipes none" {
   tab = open_tab("/")
   save_as_before_spells(tab, 1, [(45, 7, 6)], "unasked", 0)
+  cast_on(tab, "A", "pair")
   throw_at(tab, 20, 1)
   save_as_before_spells(tab, 1, [(45, 7, 6), (60, 6, 5)], "unasked", 3)
   expect mark_of(tab) == "Passed ★★★"
   throw_at(tab, 21, 1)
-  rows: List<Text> = ["1 45° 7 6", "2 20° 1 1", "3 60° 6 5", "4 21° 1 1"]
+  rows: List<Text> = ["1 45° 7 6", "2 20° 1 A pair 1", "3 60° 6 5", "4 21° 1 A pair 1"]
   expect notebook_of(tab) == rows
 
   save_as_before_spells(tab, 1, [], "unasked", 0)

@@ -35,7 +35,7 @@ pub fn mark_of(tab: BrowserTab) -> Text { text_of(tab, ".mark p") }
 // The stars in the row of papers.
 pub fn marks_of(tab: BrowserTab) -> List<Text> { tab.texts(css("nav .stars")) }
 
-// Opens the notebook, and reads each throw's number, angle, power and total, from the first throw.
+// Opens the notebook, and reads each throw's number, angle, power, spells and total, in order.
 pub fn notebook_of(tab: BrowserTab) -> List<Text> {
   tab.click("Notebook")
   tab.texts(css(".notebook tbody tr:has(button)")).reversed()

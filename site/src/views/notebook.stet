@@ -3,6 +3,7 @@ import fields
 import icons { Icon }
 import extra/data_table { Table, column }
 import ../game
+import ../rules/letters { in_letter_order }
 
 data Entry { number: Int, angle: Int, power: Int, rabbits: Int }
 pub Entry is fields.Fields
@@ -13,12 +14,12 @@ live entries = List.filled_by(game.sitting.throws.size, index => {
 })
 
 pub view Notebook() {
-  // A heading keeps room for its sort arrow even when that's hidden, and all five must fit a phone.
   live columns = [
-    column("number", "Throw", width: 66),
-    column("angle", "Angle", width: 64),
-    column("power", "Power", width: 66),
-    column("rabbits", "Rabbits", width: 74),
+    column("number", "Throw"),
+    column("angle", "Angle"),
+    column("power", "Power"),
+    column("spells", "Spells", sortable: false, has_data: false),
+    column("rabbits", "Rabbits"),
     data_table.actions_column("Aim again", width: 48),
   ]
   live table = data_table.table(
@@ -40,6 +41,7 @@ pub view Notebook() {
     view cell(entry, field) {
       match field {
         "actions" => <AimAgain number={entry.number}/>
+        "spells" => <SpellList number={entry.number}/>
         "rabbits" => <b class.exact={entry.rabbits == game.exam.target}>"{entry.rabbits}"</b>
         "angle" => "{entry.angle}°"
         else => "{@table.cell_text(entry, field)}"
@@ -51,13 +53,22 @@ pub view Notebook() {
   </p>
 }
 
+view SpellList(number: Int) {
+  live spells = game.sitting.throws.get(number - 1)?.spells
+
+  for hat in in_letter_order(game.exam.hall) {
+    rule = @spells?.rule_for(hat) else continue
+    <span class="cast rule-{rule.name}">"{game.letters[hat]} {rule.sign} "</span>
+  }
+}
+
 view AimAgain(number: Int) {
   <button
     class="icon ghost small"
     aria-label="Aim as for throw {number}"
     disabled={game.phase == :flying}
     on.click={
-      game.set_aim(game.sitting.throws[number - 1].aim)
+      game.aim_as_for(number)
       Window.focus("stage")
     }
   >

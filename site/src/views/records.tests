@@ -114,7 +114,7 @@ test "the notebook lists throws from the latest, and can aim as for any of them"
   expect text_of(tab, ".trials") == "The examiner tried all 780 aims, and 150 of them made 5."
   throw_at(tab, 45, 7)
   throw_at(tab, 60, 6)
-  expect tab.texts(css("tbody td")) == ["2", "60°", "6", "5", "", "1", "45°", "7", "6", ""]
+  expect tab.texts(css("tbody td")) == ["2", "60°", "6", "", "5", "", "1", "45°", "7", "", "6", ""]
   expect text_of(tab, ".exact") == "5"
   tab.click("Aim as for throw 1")
   expect text_of(tab, ".controls b") == "45° | 7"

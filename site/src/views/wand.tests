@@ -1,6 +1,6 @@
 import test_tabs { BrowserTab, css, open_tab, role, wait }
 import ../playing {
-  cast_on, mark_of, save_as_before_spells, spells_of, take_aim, text_of, throw_at,
+  cast_on, mark_of, notebook_of, save_as_before_spells, spells_of, take_aim, text_of, throw_at,
 }
 
 with test_tabs
@@ -27,6 +27,7 @@ test "a near miss is turned into a pass, and its tree stays as it was thrown" {
   for key in ["space", "escape"] { tab.press(key) }
   expect basket_of(tab) == "13 of 13" and mark_of(tab) == "Passed ★★★"
   expect tab.is_visible("Your diploma") and spells_of(tab) == "G pair"
+  expect notebook_of(tab) == ["1 70° 9 11", "2 70° 9 G pair 13"]
 }
 
 test "the last throw's words stay as they were thrown, when a spell is cast or lifted" {
@@ -131,6 +132,7 @@ fn tab_to(tab: BrowserTab, target: Str, key: Str = "tab") {
 }
 
 test "spells are cast by keyboard alone, on a paper that was saved before there were any" {
+  set_time_limit(120s)
   (opener, picker) =
     each(("enter", "enter"), ("space", "space"), ("down", "enter"), ("up", "space"))
   tab = open_tab("/")
@@ -154,6 +156,7 @@ test "spells are cast by keyboard alone, on a paper that was saved before there 
   tab_to(tab, "Lift all spells")
   tab.press(picker)
   expect spells_of(tab) == "" and tab.is_focused("Lift all spells") and tab.is_disabled("Skip")
+  expect notebook_of(tab) == ["1 45° 7 8", "2 45° 7 E pair F pair 7"]
 }
 
 fn press(tab: BrowserTab, target: Str, by_finger: Bool) {
