@@ -152,7 +152,7 @@ pub fn ask_hint() {
     it.take_hint(number, asked, held)
   })
 
-  set_aim(hinted)
+  ready_stage(hinted, Spells())
 }
 
 pub fn spotlight(flight: Size?) {

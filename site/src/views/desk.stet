@@ -2,6 +2,7 @@
 import icons { Icon }
 import ../game
 import ../keys
+import ../rules/aim { Aim }
 import ../rules/papers { course }
 import ../rules/words { verdict }
 import ./diploma { Diploma }
@@ -18,10 +19,17 @@ live mood: Mood = match game.phase {
 live speech: Text = match game.phase {
   :flying => "Silence, please. I am counting."
   :review => verdict(game.scene.in_basket, game.exam.target)
-  :aiming => match game.sitting.hint {
-    :unasked => game.paper.remark
-    :power => "Between ourselves, I should use power {game.exam.answer.power}."
-    :whole_aim => "Oh, very well: {game.exam.answer.angle}° at power {game.exam.answer.power}."
+  :aiming => advice(game.exam.answer)
+}
+
+fn advice(answer: Aim) -> Text {
+  caveat = "but that is for the hall with no spells"
+  match (game.sitting.hint, game.spells.is_empty()) {
+    (:unasked, _) => game.paper.remark
+    (:power, true) => "Between ourselves, I should use power {answer.power}."
+    (:power, false) => "Power {answer.power}, {caveat}."
+    (:whole_aim, true) => "Oh, very well: {answer.angle}° at power {answer.power}."
+    (:whole_aim, false) => "{answer.angle}° at power {answer.power}, {caveat}."
   }
 }
 

@@ -49,7 +49,9 @@ pub view Notebook() {
     }
   </Table>
   <p class="trials">
-    "The examiner tried all {game.exam.trials.size} aims, and {@passes} of them made {game.exam.target}."
+    "The examiner tried all {game.exam.trials.size} aims"
+    if not game.spells.is_empty() { " in the hall with no spells" }
+    ", and {@passes} of them made {game.exam.target}."
   </p>
 }
 

@@ -227,3 +227,47 @@ test "a press on a hat only aims" {
   expect text_of(tab, ".controls b") == "58° | 6" and tab.is_disabled("Skip")
   expect spells_of(tab) == "" and tab.count(role(:menu)) == 0
 }
+
+test "a hint lifts all spells, and the examiner speaks of the hall with none" {
+  tab = open_tab("/")
+  cast_on(tab, "B", "×2")
+  tab.click("Hint, for a star")
+  expect spells_of(tab) == "" and tab.texts(css(".hat-button span"))[1] == "+1"
+  cast_on(tab, "D", "pair")
+  expect text_of(tab, ".speech") == "“Power 6, but that is for the hall with no spells.”"
+  tab.click("Hint, for a star")
+  expect spells_of(tab) == "" and text_of(tab, ".controls b") == "60° | 6"
+
+  cast_on(tab, "A", "+1")
+  expect text_of(tab, ".desk h2") == "Exactly 5 rabbits, please."
+  expect text_of(tab, ".speech") == "“60° at power 6, but that is for the hall with no spells.”"
+
+  // There's no hint left to take, so this lifts nothing.
+  tab.press_in("Hint", "enter")
+  for key in ["space", "escape"] { tab.press(key) }
+  expect basket_of(tab) == "4 of 5" and mark_of(tab) == "Throw 2, for ★☆☆"
+  tab.click("Notebook")
+  expect text_of(tab, ".trials")
+    == "The examiner tried all 780 aims in the hall with no spells, and 150 of them made 5."
+
+  tab.click("Lift all spells")
+  expect text_of(tab, ".speech") == "“Oh, very well: 60° at power 6.”"
+  expect text_of(tab, ".trials") == "The examiner tried all 780 aims, and 150 of them made 5."
+  for key in ["space", "escape"] { tab.press(key) }
+  expect basket_of(tab) == "5 of 5" and mark_of(tab) == "Passed ★☆☆"
+}
+
+test "on every paper, the second hint passes as it leaves the stage, whatever spells were on" {
+  set_time_limit(120s)
+  tab = open_tab("/")
+  tab.click("Turn sound off")
+  for paper in 1..=6 {
+    tab.click("Paper {paper}")
+    tab.press_in("Hint, for a star", "enter")
+    for letter in ["A", "B", "C", "D", "E"] { cast_on(tab, letter, "−1") }
+    expect tab.count(css(".hat-button .spell-mark")) == 2
+    tab.press_in("Hint, for a star", "enter")
+    for key in ["space", "escape"] { tab.press(key) }
+    expect mark_of(tab) == "Passed ★☆☆"
+  }
+}
