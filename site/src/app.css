@@ -45,13 +45,14 @@ main {
       "stage wand" auto
       "records records" calc(100dvh - 1.5rem)
       / var(--stage-width) minmax(0, 1fr);
-    gap: 0.5rem 0.75rem;
+    gap: 0.35rem 0.75rem;
   }
 
   .play { container-type: normal; display: contents; }
   main :global(.proscenium) { grid-area: stage; align-self: start; }
   main :global(.desk) { gap: 0.5rem; padding: 0.25rem 0.6rem; }
   main :global(.controls) { grid-area: controls; grid-template-columns: 3fr 2fr; row-gap: 0.25rem; }
-  main :global(section.wand) { grid-area: wand; }
+  main :global(.controls button) { height: 2.5rem; }
+  main :global(.spells) { grid-area: wand; }
   main :global(.records) { height: auto; min-height: 0; }
 }

@@ -1,5 +1,7 @@
 import test_tabs { css, open_tab, role, wait }
-import ./playing { is_within, take_aim, text_of, throw_at, window_of }
+import ./playing {
+  cast_on, is_within, letter_of, notebook_of, take_aim, text_of, throw_at, window_of,
+}
 import ./rules/aim { Aim }
 import ./rules/cascade { throw }
 import ./rules/hall { reach }
@@ -26,9 +28,9 @@ test "each hat is drawn where it hangs, and leans the way that it throws" {
 
 test "each hat shows its letter, folded or not" {
   tab = open_tab("/")
-  expect text_of(tab, ".hat .letter") == "E | A | B | D | C"
+  expect text_of(tab, ".hat-label") == "E | A | B | D | C"
   throw_at(tab, 45, 7)
-  expect text_of(tab, ".hat.spent .letter") == "B | D | C"
+  expect tab.count(css(".hat.spent")) == 3 and text_of(tab, ".hat-label") == "E | A | B | D | C"
 }
 
 test "each halo is drawn as wide as its hat reaches" {
@@ -73,7 +75,7 @@ test "on every paper, the basket, the verdict, the tree and each hat's dots tell
     expect tab.texts(css(".family .size")) == cascade.flights.map(it => "{it.troupe.rabbits}")
     for at, hat in hall {
       drawn = ".hat[transform='translate({hat.center.x} {hat.center.y})']"
-      letter = text_of(tab, "{drawn} .letter")
+      letter = letter_of(tab, drawn)
       expect tab.texts(css(".family .letter")).count(it => it == letter)
         == cascade.flights.count(it => it.enters(at))
 
@@ -244,6 +246,66 @@ test "on any phone, no sheet of the records and no dialog is wider than its box"
     expect is_within(tab.bounding_box(css("dialog")), screen)
     expect not tab.overflows_horizontally(css("dialog, dialog > :not(svg)"))
     tab.press("escape")
+  }
+}
+
+test "on a phone, a throw with two spells is cast, counted and written down, all in sight" {
+  set_time_limit(120s)
+  (width, height) = each((320, 568), (844, 390))
+  tab = open_tab("/")
+  screen = window_of(tab, width, height)
+  tab.click("Paper 5")
+  for letter in ["F", "H"] { cast_on(tab, letter, "×2") }
+  throw_at(tab, 57, 3)
+  expect text_of(tab, ".basket .count") == "51 of 24" and tab.count(css(".basket .rabbit")) == 51
+  expect text_of(tab, ".sum").ends_with("= 51 in the basket")
+  expect not tab.overflows_horizontally(css("html, .sum"))
+  if width == 844 {
+    for part in [css("#stage"), css(".desk h2"), "Spring!", css(".spells")] {
+      expect is_within(tab.bounding_box(part), screen)
+    }
+  }
+
+  expect notebook_of(tab) == ["1 57° 3 F ×2 H ×2 51"]
+  for part in tab.bounding_boxes(css(".cast, .notebook td button")) {
+    expect is_within(part, tab.bounding_box(css(".notebook tbody tr:has(button)")))
+    expect is_within(part, tab.bounding_box(css(".records")))
+  }
+
+  expect not tab.overflows_horizontally(css("html, .notebook, .notebook :is(td, button, button *)"))
+}
+
+test "on a phone, nine hats' letters can be read, and their spells and a refusal fit" {
+  set_time_limit(120s)
+  (width, height) = each((320, 568), (568, 320), (844, 390))
+  tab = open_tab("/")
+  screen = window_of(tab, width, height)
+  tab.click("Paper 6")
+  above_stage = tab.bounding_box(css("#stage")).y - tab.bounding_box(css(".desk")).y
+  for _ in 0..2 { tab.press_in("Hint, for a star", "enter") }
+  for letter in ["A", "G", "H"] { cast_on(tab, letter, "pair") }
+  expect tab.bounding_box(css("#stage")).y - tab.bounding_box(css(".desk")).y == above_stage
+  expect is_within(tab.bounding_box(css(".refusal")), tab.bounding_box(css(".spells")))
+  expect not tab.bounding_box(css(".refusal")).overlaps(tab.bounding_box(css(".spells .hats")))
+  expect not tab.overflows_horizontally(css("html, .hat-button:not(:has(.spell-mark))"))
+  for letter in tab.bounding_boxes(css(".hat-label .letter")) { expect letter.height >= 12.0 }
+  for letter in ["A", "I"] {
+    tab.click("Hat {letter}")
+    expect is_within(tab.bounding_box(role(:menu)), screen)
+    tab.press("escape")
+  }
+}
+
+test "at 320 pixels wide, a sum fits though it has every term, and large ones" {
+  tab = open_tab("/")
+  tab.store(:local, "transcript", `{"best":[[1,3],[2,3],[3,3],[4,3],[5,3],[6,3]]}`)
+  tab.reload()
+  tab.resize(320, 568)
+  for letter in ["C", "G"] { cast_on(tab, letter, "+1") }
+  throw_at(tab, 24, 9)
+  expect tab.count(css(".sum > span")) == 6 and text_of(tab, ".sum .rule-companion") == "+ 12 added"
+  for term in tab.bounding_boxes(css(".sum > span")) {
+    expect is_within(term, tab.bounding_box(css(".sum")))
   }
 }
 

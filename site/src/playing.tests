@@ -22,9 +22,14 @@ pub fn cast_on(tab: BrowserTab, letter: Str, sign: Str) {
 
 // The hats that the stage marks as under a spell, as in "E pair, F +1".
 pub fn spells_of(tab: BrowserTab) -> Text {
-  (letters, signs) =
-    (tab.texts(css(".hat:has(.spell) .letter")), tab.texts(css(".hat:has(.spell) .sign")))
-  List.filled_by(letters.size, at => "{letters[at]} {signs[at]}").sorted().join(", ")
+  (letters, signs) = (tab.texts(css(".hat-label")), tab.texts(css(".hat .sign")))
+  marked = tab.texts(css(".hat-label:has(.spell)")).sorted()
+  marked.map(it => "{it} {signs[letters.find(it) else panic("no hat is {it}")]}").join(", ")
+}
+
+// The letter of the one hat on the stage that matches the selector.
+pub fn letter_of(tab: BrowserTab, hat: Str) -> Text {
+  text_of(tab, ".hat-label[transform='{tab.attribute(css(hat), "transform") else ""}']")
 }
 
 pub fn text_of(tab: BrowserTab, selector: Str) -> Text { tab.texts(css(selector)).join(" | ") }

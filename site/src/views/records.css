@@ -42,3 +42,9 @@ h3 { font-size: 1.25rem; }
 @media (max-width: 56rem) {
   .records { height: 32rem; }
 }
+
+/* Spells can make a sum of six terms, with two digits in three of them. */
+@media (width < 24rem) {
+  .sum { gap: 0 2.5%; font-size: 0.7rem; }
+  .sum b { font-size: 1.2rem; }
+}

@@ -1,5 +1,5 @@
 import test_tabs { BrowserTab, css, open_tab, role, wait }
-import ../playing { take_aim, text_of, throw_at }
+import ../playing { cast_on, take_aim, text_of, throw_at }
 import ../rules/aim { every_aim }
 import ../rules/cascade { throw }
 import ../rules/family { family_of }
@@ -76,7 +76,8 @@ test "on a phone, no line of a passing throw's story is cut short" {
   expect not tab.overflows_horizontally(css(".story *"))
 }
 
-// Paper 36 has the longest line of descent in the first thousand, at 19 generations.
+// Paper 36 has the longest line of descent in the first thousand, at 19 generations. With
+// two spells it has one of 20.
 test "every line of a paper's deepest story is shown whole, in a window of any width" {
   set_time_limit(120s)
   number = each(3, 4, 5, 6, 36)
@@ -89,7 +90,13 @@ test "every line of a paper's deepest story is shown whole, in a window of any w
   tab.store(:local, "transcript", "\{\"best\":[{passed}]}")
   tab.reload()
   expect text_of(tab, ".paper") == paper(number).title
-  throw_at(tab, deepest.angle, deepest.power)
+  if number == 36 and each(false, true) {
+    for letter in ["A", "I"] { cast_on(tab, letter, "×2") }
+    throw_at(tab, 52, 7)
+  } else {
+    throw_at(tab, deepest.angle, deepest.power)
+  }
+
   tab.click("In words")
 
   for (width, height) in [(1280, 800), (1024, 768), (360, 740)] {

@@ -5,7 +5,7 @@ import ./flourishes { Captions, Ovation }
 import ./performers { RunningRabbit, Troupe }
 import ./props { Basket, Spring, Student }
 import ./scenery { Backdrop, Curtains }
-import ./top_hat { HangingHat }
+import ./top_hat { HangingHat, HatLabel }
 import ./trails { Foresight, Handle, Spotlight, Wake }
 
 live prompt: Text? = match aiming.drag {
@@ -40,6 +40,7 @@ pub view Theater() {
       if game.phase == :aiming and aiming.drag?.is_armed != false {
         <Foresight hall={game.hall} aim={game.aim}/>
       }
+      <Letters/>
       if aiming.drag?.is_armed == true { <Handle aim={game.aim}/> }
       <Curtains/>
       if game.is_triumph { <Ovation total={game.scene.in_basket}/> }
@@ -52,17 +53,19 @@ view Cast() {
   <Student is_casting={game.phase == :flying}/>
   <Spring aim={game.aim} is_loaded={game.phase != :flying}/>
   for index, hat in game.hall key index {
-    <HangingHat
-      hat={hat}
-      letter={game.letters[index]}
-      is_under_spell={game.spells.rule_for(index) is not none}
-      state={game.scene.hats[index]}
-    />
+    <HangingHat hat={hat} state={game.scene.hats[index]}/>
   }
   for runner in game.scene.runners { <RunningRabbit runner={runner}/> }
   for flyer in game.scene.flyers { <Troupe flyer={flyer}/> }
   <Basket count={game.scene.in_basket} target={game.exam.target}/>
   if game.phase == :flying and game.cascade is some(cascade) {
     <Captions hall={game.hall} cascade={cascade} now={game.tick}/>
+  }
+}
+
+// These are in front of the forecast, and of a full basket, which piles up as high as the hats.
+view Letters() {
+  for index, hat in game.hall key index {
+    <HatLabel hat={hat} letter={game.letters[index]} is_under_spell={game.spells.rule_for(index) is not none}/>
   }
 }

@@ -16,13 +16,13 @@
 .rule-pair .sign { font-size: 19px; }
 .pip { fill: none; stroke: var(--glow); stroke-width: 1.5; opacity: 0.5; }
 .pip.lit { fill: var(--glow); opacity: 1; }
-.badge { fill: var(--cream); }
+.plaque { fill: var(--cream); }
 .spell { fill: var(--gold); stroke: var(--cream); stroke-width: 1.5; stroke-linejoin: round; }
-.letter { fill: var(--ink); font: 700 21px var(--font-sans); text-anchor: middle; }
+.letter { fill: var(--ink); font: 700 23px var(--font-sans); text-anchor: middle; }
 
 /* On a phone the stage is drawn at a third of its size. */
 @container (width < 32rem) {
-  .badge { scale: 1.5; }
+  .plaque { scale: 1.5; }
 }
 
 .busy .halo { fill-opacity: 0.4; }

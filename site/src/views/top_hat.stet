@@ -3,8 +3,8 @@ import ../rules/hats { Rule }
 import ../rules/scene { HatState }
 import ./rabbit { RabbitFace }
 
-// A hat in the hall, with its letter, the halo that shows its reach and a pip for each of its uses.
-pub view HangingHat(hat: Hat, letter: Str, is_under_spell: Bool, state: HatState) {
+// A hat in the hall, with the halo that shows its reach and a pip for each of its uses.
+pub view HangingHat(hat: Hat, state: HatState) {
   <g
     class="hat rule-{hat.rule.name}"
     class.busy={state.is_busy}
@@ -25,14 +25,25 @@ pub view HangingHat(hat: Hat, letter: Str, is_under_spell: Bool, state: HatState
         r="5"
       />
     }
-    <g transform="translate(-40 36)">
-      <g class="badge"><circle r="13"/><text class="letter" dy="0.35em">{letter}</text></g>
-    </g>
-    if is_under_spell {
-      <g transform="translate(42 34)">
-        <path class="badge spell" d="M 0 -19 Q 3 -3 19 0 Q 3 3 0 19 Q -3 3 -19 0 Q -3 -3 0 -19"/>
+  </g>
+}
+
+// A hat's letter is on a disc, or on a star if the hat is under a spell.
+pub view HatLabel(hat: Hat, letter: Str, is_under_spell: Bool) {
+  <g class="hat-label" transform="translate({hat.center.x} {hat.center.y})">
+    <g transform="translate(-46 38)">
+      <g class="plaque">
+        if is_under_spell {
+          <path
+            class="spell"
+            d="M 0 -20 L 5 -12 L 14 -14 L 12 -5 L 20 0 L 12 5 L 14 14 L 5 12 L 0 20 L -5 12 L -14 14 L -12 5 L -20 0 L -12 -5 L -14 -14 L -5 -12 Z"
+          />
+        } else {
+          <circle r="13"/>
+        }
+        <text class="letter" dy="0.35em">{letter}</text>
       </g>
-    }
+    </g>
   </g>
 }
 

@@ -1,4 +1,4 @@
-.wand {
+.spells {
   display: grid;
   grid-template: "advice lift" 2rem "hats hats" 2.5rem / minmax(0, 1fr) auto;
   align-items: center;
@@ -37,5 +37,5 @@
 .chip-sign { width: 2.4rem; border-radius: 4px; background: var(--silk); color: #fff; text-align: center; }
 
 @container (width >= 34rem) {
-  .wand { grid-template: "advice hats lift" 2.5rem / 12rem minmax(0, 1fr) auto; }
+  .spells { grid-template: "advice hats lift" 2.5rem / 12rem minmax(0, 1fr) auto; }
 }

@@ -18,7 +18,7 @@ fn lift_all(event: PointerEvent) {
 }
 
 pub view Wand() {
-  <section class="wand" aria-label="Spells" on.keydown={keys.keep_all_but_escape(event)}>
+  <section class="spells" aria-label="Spells" on.keydown={keys.keep_all_but_escape(event)}>
     <p class="advice" class.refusal={game.refused_hat is not none} role="status">
       if game.refused_hat is some(hat) {
         "Only two hats can be under a spell. Lift one to change {game.letters[hat]}."

@@ -1,6 +1,7 @@
 import test_tabs { BrowserTab, css, open_tab, role, wait }
 import ../playing {
-  cast_on, mark_of, notebook_of, save_as_before_spells, spells_of, take_aim, text_of, throw_at,
+  cast_on, letter_of, mark_of, notebook_of, save_as_before_spells, spells_of, take_aim, text_of,
+  throw_at,
 }
 
 with test_tabs
@@ -18,7 +19,9 @@ test "a near miss is turned into a pass, and its tree stays as it was thrown" {
   tree = text_of(tab, ".leaf")
 
   cast_on(tab, "G", "pair")
-  expect spells_of(tab) == "G pair" and tab.count(css(".hat.rule-pair:has(.spell) .pip.lit")) == 2
+  expect spells_of(tab) == "G pair"
+  place = tab.attribute(css(".hat-label:has(.spell)"), "transform") else ""
+  expect tab.count(css(".hat.rule-pair[transform='{place}'] .pip.lit")) == 2
   expect text_of(tab, ".hat-button:has(.spell-mark) > :is(b, span)") == "G | pair"
   expect basket_of(tab) == "0 of 13" and text_of(tab, ".controls b") == "70° | 9"
   expect text_of(tab, ".leaf") == tree and tree.ends_with("= 11 in the basket")
@@ -75,7 +78,7 @@ test "the forecast and the list of hats follow a spell, and a hat's own sign lif
 
   cast_on(tab, "C", "pair")
   throw_at(tab, 45, 7)
-  expect basket_of(tab) == "0 of 5" and text_of(tab, ".hat:has(.waiting) .letter") == "C"
+  expect basket_of(tab) == "0 of 5" and letter_of(tab, ".hat:has(.waiting)") == "C"
 
   cast_on(tab, "C", "+1")
   expect spells_of(tab) == "" and tab.is_disabled("Lift all spells")
