@@ -136,7 +136,15 @@ test "the help explains every hat, and keys don't play the game behind it" {
   tab = open_tab("/")
   tab.click("How to play")
   expect text_of(tab, "dialog .sign") == "×2 | +1 | −1 | pair"
-  for rule in ["only aims", "never left its halo", "counts once it's sprung", "fixes the mark"] {
+  for rule in [
+    "only aims",
+    "never left its halo",
+    "counts once it's sprung",
+    "fixes the mark",
+    "Two hats at most",
+    "keeps a throw's paths",
+    "unmaking a ×2",
+  ] {
     expect tab.has_text(css("dialog"), rule)
   }
 

@@ -4,6 +4,8 @@ import ./playing {
   cast_on, mark_of, marks_of, notebook_of, save_as_before_spells, spells_of, take_aim, text_of,
   throw_at,
 }
+import ./rules/hall { Hat }
+import ./rules/hanging { hang_hats }
 
 with test_tabs
 
@@ -206,12 +208,25 @@ table ModelPaper | number: Int | angle: Int | power: Int | target: Int | missed:
 type Deed = miss | pass | hint
 
 // A throw stays in the air until a later step skips it, watches it out or leaves it.
-type Step = act(Deed) | watch | open(ModelPaper) | reload | change_tabs
+type Step =
+  | act(Deed)
+  | cast(place: Int, rule: Rule)
+  | lift
+  | watch
+  | open(ModelPaper)
+  | reload
+  | change_tabs
 
 // Passes are rare, so that a paper has a history before its mark is fixed.
 fn draw_steps(seed: Int) -> List<Step> {
   var rng = random.new(seed), steps = List<Step>()
+  var spell_rng = random.new(-1 - seed)
   for _ in 0..30 {
+    if spell_rng.chance(0.1) { steps.push(:lift) }
+    while spell_rng.chance(0.3) {
+      steps.push(:cast(spell_rng.below(5), Rule.all[spell_rng.below(4)]))
+    }
+
     steps.push(match rng.below(17) {
       0..=4 => :act(:miss)
       5..=6 => :act(:pass)
@@ -251,8 +266,39 @@ fn expect_marks(tab: BrowserTab, sat: ModelPaper, deeds: [List<Deed>]) {
   }
 }
 
-// Checks both tabs' marks after each step, and returns what has been done on each paper.
-fn play_in_two_tabs(steps: [Step]) -> List<List<Deed>> {
+// A tab's spells are modeled by the signs of its hats, in the order of their letters.
+fn hats_of(sat: ModelPaper) -> List<Hat> {
+  hang_hats(papers.paper(sat.number).hats, papers.paper(sat.number).seed)
+}
+
+fn place_of(hat: Hat, hats: [Hat]) -> Int { hats.count(other => other.center.x < hat.center.x) }
+
+fn own_signs(sat: ModelPaper) -> List<Rule> {
+  hats_of(sat).sorted_by(hat => hat.center.x).map(hat => hat.rule)
+}
+
+fn letter_at(place: Int) -> Text { "{Char("ABCDEFGHI"[place])}" }
+
+fn changed_signs(sat: ModelPaper, signs: [Rule]) -> List<Text> {
+  var changed = List<Text>()
+  for place, own in own_signs(sat) {
+    if signs[place] != own { changed.push("{letter_at(place)} {signs[place].sign}") }
+  }
+
+  changed
+}
+
+fn total_under(sat: ModelPaper, signs: [Rule], aim: Aim) -> Int {
+  if signs == own_signs(sat) {
+    return if aim.angle == 45 { sat.missed } else { sat.target }
+  }
+
+  hats = hats_of(sat)
+  throw(hats.map(hat => Hat { ..hat, rule: signs[place_of(hat, hats)] }), aim.arc()).total
+}
+
+// Checks both tabs' marks and spells after each step, and returns each paper's notebook.
+fn play_in_two_tabs(steps: [Step]) -> List<List<Text>> {
   tabs = [open_blank_tab(), open_blank_tab()]
   tabs[0].store(:local, "muted", "true")
   tabs[0].store(:local, "transcript", `{"best":[[6,2]]}`)
@@ -262,24 +308,40 @@ fn play_in_two_tabs(steps: [Step]) -> List<List<Deed>> {
   }
 
   var deeds = List.filled(3, List<Deed>()), open = [ModelPaper.first; 2], front = 0
+  var rows = List.filled(3, List<Text>()), signs = List.filled(2, own_signs(:first))
 
   // While a tab has a rabbit in the air, this is what had been done before it was sprung.
   var in_air: List<List<List<Deed>>?> = [none, none]
   for step in steps {
     (tab, sat) = (tabs[front], open[front])
-    if step is :act(_) and in_air[front].take() is not none { tab.click("Skip") }
+    if step is :act(_) | :cast(_, _) and in_air[front].take() is not none { tab.click("Skip") }
     match step {
       :act(:hint) => {
         edit done = deeds[Int(sat)]
         if earned(sat, done) > 0 or done.count(it => it == :hint) == 2 { continue }
         tab.press_in(css(".mark button"), "enter")
         done.push(:hint)
+        signs[front] = own_signs(sat)
       }
       :act(deed) => {
-        if deed == :pass { take_aim(tab, sat.angle, sat.power) } else { take_aim(tab, 45, 7) }
+        sent = if deed == :pass { Aim { angle: sat.angle, power: sat.power } } else { opening_aim }
+        take_aim(tab, sent.angle, sent.power)
         tab.click("Spring!")
         in_air[front] = deeds
-        deeds[Int(sat)].push(deed)
+        total = total_under(sat, signs[front], sent)
+        deeds[Int(sat)].push(if total == sat.target { :pass } else { :miss })
+        listed = changed_signs(sat, signs[front]).map(it => "{it} ").join("")
+        rows[Int(sat)].push("{rows[Int(sat)].size + 1} {sent.angle}° {sent.power} {listed}{total}")
+      }
+      :cast(place, rule) => {
+        cast_on(tab, letter_at(place), rule.sign)
+        var wanted = copy signs[front]
+        wanted[place] = rule
+        if changed_signs(sat, wanted).size <= 2 { signs[front] = wanted }
+      }
+      :lift => {
+        tab.press_in("Lift all spells", "enter")
+        if in_air[front] is none { signs[front] = own_signs(sat) }
       }
       :watch => {
         wait(20s)
@@ -288,41 +350,37 @@ fn play_in_two_tabs(steps: [Step]) -> List<List<Deed>> {
       :open(next) => {
         tab.click("Paper {next.number}")
         open[front] = next
-        if next != sat { in_air[front] = none }
+        if next != sat { (in_air[front], signs[front]) = (none, own_signs(next)) }
       }
       :reload => {
         tab.reload()
         tab.click("Paper {sat.number}")
-        in_air[front] = none
+        (in_air[front], signs[front]) = (none, own_signs(sat))
       }
       :change_tabs => front = 1 - front
     }
 
-    for at, either in tabs { expect_marks(either, open[at], in_air[at] else deeds) }
+    for at, either in tabs {
+      expect_marks(either, open[at], in_air[at] else deeds)
+      expect spells_of(either) == changed_signs(open[at], signs[at]).join(", ")
+    }
   }
 
-  deeds
+  rows
 }
 
-test "two tabs always show what all the throws and hints on a paper have earned" {
-  set_time_limit(120s)
+test "two tabs always show their own spells, and what all the throws and hints have earned" {
+  set_time_limit(5m)
   _ = play_in_two_tabs(draw_steps(each(0..8)))
 }
 
 // This is apart from the last, since a notebook needs Chromium, which is much slower.
-test "every throw is in its own paper's notebook, just once" {
+test "every throw is in its own paper's notebook, just once and with its spells" {
   set_time_limit(5m)
-  deeds = play_in_two_tabs(draw_steps(each(8..11)))
+  rows = play_in_two_tabs(draw_steps(each(8..11)))
   tab = open_tab("/")
   for sat in ModelPaper.all {
-    var rows = List<Text>()
-    for deed in deeds[Int(sat)] {
-      number = rows.size + 1
-      if deed == :miss { rows.push("{number} 45° 7 {sat.missed}") }
-      if deed == :pass { rows.push("{number} {sat.angle}° {sat.power} {sat.target}") }
-    }
-
     tab.click("Paper {sat.number}")
-    expect notebook_of(tab) == rows
+    expect notebook_of(tab) == rows[Int(sat)]
   }
 }

@@ -35,6 +35,21 @@ view Help(on.close) {
     </p>
     <Legend rules={Rule.all}/>
     <p>
+      "Missed by a little? Find a hat's letter in the family tree, pick it in the row of spells, "
+      "and give it another sign. Two hats at most can be under a spell, each with its letter on a "
+      "gold star. Give a hat its own sign to lift its spell, or lift all at once."
+    </p>
+    <p>
+      "Changing among +1, −1 and pair keeps a throw's paths, unless it changes whether a troupe "
+      "comes out. Making or unmaking a ×2 changes them."
+    </p>
+    <p>
+      "Spells cost no throw and no star, and can't change while a throw is in the air. They stay on "
+      "until you take a hint, open another paper or reload. The notebook keeps each throw's spells, "
+      "and aiming as for a throw puts them on again. The number asked for and the hints are for the "
+      "hall with no spells, so no paper needs one."
+    </p>
+    <p>
       "A pass earns three stars within three throws, two within eight, and one after that. Each "
       "hint costs a star, but never your last."
     </p>

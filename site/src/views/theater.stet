@@ -66,6 +66,10 @@ view Cast() {
 // These are in front of the forecast, and of a full basket, which piles up as high as the hats.
 view Letters() {
   for index, hat in game.hall key index {
-    <HatLabel hat={hat} letter={game.letters[index]} is_under_spell={game.spells.rule_for(index) is not none}/>
+    <HatLabel
+      hat={hat}
+      letter={game.letters[index]}
+      is_under_spell={game.spells.rule_for(index) is not none}
+    />
   }
 }
