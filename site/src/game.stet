@@ -79,11 +79,7 @@ tested claim if @phase == :review { @is_triumph == (@scene.in_basket == @exam.ta
 
 // Until the stage is readied again, its signs are those that the throw was flown with.
 tested claim if @phase != :aiming and @cascade is some(thrown) {
-  thrown.flights.all(it => if it.visit is some(visit) {
-    visit.trick.rule == @hall[visit.hat].rule
-  } else {
-    true
-  })
+  thrown.flights.filter_map(it => it.visit).all(it => it.trick.rule == @hall[it.hat].rule)
 }
 
 pub fn open_paper(number: Int) {

@@ -82,6 +82,9 @@ pub fn Sitting.record(edit self, exam: Exam, aim: Aim, spells: Spells) {
   claim (@stars > 0) == (old @stars > 0 or made == exam.target)
   claim if old @stars == 0 and @stars > 0 { @stars == mark(@throws.size, hints_taken(@hint)) }
 
+  // No paper needs a spell: with none, the aim that the second hint gives always passes.
+  claim if spells.is_empty() and aim == exam.answer { @stars > 0 }
+
   // Nobody gets less than they were offered, or gains by wasting a throw.
   claim if old @stars == 0 and @stars > 0 { @stars == (old self).stars_on_offer() }
   claim @stars_on_offer() <= (old self).stars_on_offer()
