@@ -2,7 +2,8 @@
 
 Spring one rabbit into a hall of multiplying top hats, and finish with exactly the number that the
 examiner asks for. Six papers lead up to thirteen rabbits and a diploma, and honors problems go on
-after that. A family tree grows beside each throw, and explains the count in the basket.
+after that. A family tree grows beside each throw, and explains the count in the basket. Read it,
+give a hat or two another sign by a spell, and a near miss becomes a pass.
 
 It's written in Stet, whose pages are experimental. It has only been tried in Chromium.
 
@@ -18,6 +19,11 @@ look three flights ahead, and the rest is up to you. Escape calls off a drag, or
 Point at a troupe in the family tree to see the way it came. The keys go on playing after a click or
 a tap on a tab of the records, and someone who reaches the tabs by keyboard moves among them with
 the arrows.
+
+To cast a spell, pick a hat's letter in the row under the sliders, and then a sign. A hat under a
+spell has its letter on a gold star. After a mouse or a finger has cast or lifted one, the keys
+play. By keyboard, Tab reaches each hat, Enter, Space or an up or down arrow opens its signs, and
+the focus stays on that hat for the next spell.
 
 A click or a tap only aims, if it never moves 8 screen pixels from where it began. Any longer drag
 throws. That includes a swipe over the stage that was meant to scroll, which can't be told from a
@@ -38,9 +44,9 @@ stage and the sliders take none, so that a double click doesn't fall through.
   it. Every throw starts with fresh hats.
 - Each hat has a letter, from A, left to right by its middle, with the higher first in a tie. It's
   on the stage, in the family tree and in the tree's words.
-- A *spell* gives one hat another sign, and changes nothing else about it. Two hats at most are under
-  a spell, and a third is refused. Giving a hat its own sign lifts its spell. Spells cost no throw
-  and no star, and none is cast or lifted while a throw is in the air.
+- A *spell* gives one hat another sign, and changes nothing else about it. Two hats at most are
+  under a spell, and a third is refused. Giving a hat its own sign lifts its spell. Spells cost no
+  throw and no star, and none is cast or lifted while a throw is in the air.
 - Changing among +1, −1 and pair keeps a throw's paths, unless it changes whether a troupe comes
   out. Making or unmaking a ×2 changes them.
 - Casting or lifting keeps the aim, and readies the stage. The last throw's tree, words and sum stay
@@ -62,6 +68,8 @@ stage and the sliders take none, so that a double click doesn't fall through.
 - A throw counts once it's sprung, so leaving or reloading records it as Skip would. The tab that
   sprang it shows the marks and the notebook as they were until the count. Another tab shows the
   result at once.
+- What was saved before spells is only read, so a tab that still has that page can't strip a throw
+  of its spells. Its throws, hints and marks show up here, but it doesn't see those made here.
 - The first pass fixes the mark. Later throws go in the notebook, and change no mark. A mark that
   was saved before throws were kept stays, and its paper opens as passed with an empty notebook.
 - The six papers can be sat in any order, and passing the sixth earns the diploma. The page opens at
@@ -83,6 +91,13 @@ A throw (hats, hall, cascade):
 - A troupe's children are just those that its hat let out, in number and in size. They start from
   that hat, with the speed that's worked out for their parent, and twins take one exit each.
 
+Spells (spells):
+
+- A spell changes a hat's sign and nothing else, and at most two hats differ from the hall with no
+  spells. The claims on a throw hold under any spells, since they hold for every hall.
+- Casting is refused just if it would put a third hat under a spell, and then nothing changes.
+  Otherwise that hat gets the sign, its own sign lifts its spell, and no other hat is touched.
+
 What's worked out for the page to show (scene, words, family, ledger):
 
 - When the show is over, the basket has the total that's marked, nothing moves, and a hat holds a
@@ -101,41 +116,50 @@ Questions and marks (aim, examiner, sitting, transcript):
 
 - The examiner tries every aim once. The number asked for is the result of one of them, and it's
   steady whenever any trial is.
-- Recording a throw adds one line to its paper's notebook, with the total that it makes in the hall
-  that's given. It passes an unpassed paper if and only if that's the exact number.
+- Recording a throw adds one line to its paper's notebook, with the spells that are given and the
+  total that it makes under them. It passes an unpassed paper if and only if that's the exact
+  number.
 - The first pass earns the stars that the rules above give for all the throws and hints in the
   sitting, which are those that were on offer.
 - No method of the transcript changes a mark once it's earned, or takes back a throw or a hint. A
   throw or a hint changes no other paper, and an old mark goes only to a paper that has none.
 - Each hint takes one star off the offer, but never the last. The first gives the power of a
-  passing aim, and the second gives all of it.
+  passing aim, and the second gives all of it. Recorded with no spells, that aim always passes.
+- Taking over a transcript from before spells adds the throws that are past those already taken, in
+  order. Each paper keeps the further of the two hints, and takes the earlier mark if it has none.
 - The text that's saved reads back as the same transcript.
 
 ## Where the proofs stop, and what's only tested
 
 - **Geometry.** The proofs take as given the arc that an aim makes, where a hat's mouth is and which
   way its exits point, and an arc's positions, speeds and landing time. Those are tested, on every
-  throw of the six papers. A touch is looked for once a tick, so a troupe's middle can graze the rim
-  of a halo between two ticks. In the course, that's never by as much as a hundredth of its radius.
+  throw of the six papers with no spells. A touch is looked for once a tick, so a troupe's middle
+  can graze the rim of a halo between two ticks. In those throws, that's never by as much as a
+  hundredth of its radius.
 - **The middle of the show.** Which troupes are in the air and where, and which hats are busy or
   hold a rabbit, until the show is over.
 - **Panics.** No claim rules one out. Indexes, overflow and `require` lines are checked at run time
-  wherever the compiler can't prove them. A test works out every throw of the course, with its last
-  scene, its tree and its forecast.
+  wherever the compiler can't prove them. A test works out every throw of the course with no spells,
+  with its last scene, its tree and its forecast.
 - **The game's state.** No proof says that game.stet gives the stage and the examiner the same
-  throw. Two `tested claim`s there check it after every event of every page test.
+  throw, with the same spells. Three `tested claim`s there check it after every event of every page
+  test. When spells are lifted, by a hint for one, and that none changes in mid-air, is only tested.
+- **Letters and paths.** Which letter a hat gets, and what the help says a spell does to a throw's
+  paths.
 - **Saving.** No proof says that game.stet saves each throw and hint once, under the right paper.
-  Tests play drawn mixes of throws, hints, changes of paper and reloads in two tabs, in mid-air too,
-  and compare the marks and notebooks with a model. That nothing shows before the count is only
-  tested too. A browser has no lock on its storage, so of two saves that different tabs make within
-  a few milliseconds, one could be lost. Only a spring or a hint saves a sitting. A browser that's
-  killed can lose its last minute of saves. If storage is full, the page says so, and holds the
-  sitting until there's room, unless it's closed or reloaded first.
+  Tests play drawn mixes of throws, hints, spells, changes of paper and reloads in two tabs, in
+  mid-air too, and compare the marks, spells and notebooks with a model. That nothing shows before
+  the count is only tested too. A browser has no lock on its storage, so of two saves that different
+  tabs make within a few milliseconds, one could be lost. Only a spring or a hint saves a sitting. A
+  browser that's killed can lose its last minute of saves. If storage is full, the page says so, and
+  holds the sitting until there's room, unless it's closed or reloaded first.
 - **Drawing.** No claim says what a view draws. Page tests read back the basket, the verdict, the
-  tree's troupes and each hat's dots after a throw on every paper. Others cover the hats' signs and
-  halos, the animation, the forecast, the tree in words, the notebook and its headings, the
-  controls, saving, and the fit on phones from 320 pixels wide, upright or on their sides.
-- **The tree's layout.** Its columns, and the line from a waiting rabbit to the troupe that fetched it.
+  tree's troupes and each hat's dots after a throw on every paper. Others cover the hats' signs,
+  letters, spells and halos, the animation, the forecast, the tree in words, the notebook and its
+  headings, the controls, saving, and the fit on phones from 320 pixels wide, upright or on their
+  sides.
+- **The tree's layout.** Its columns, and the line from a waiting rabbit to the troupe that fetched
+  it.
 - **The halls.** The course asks for 5, 7, 8, 3, 24 and 13, each with at least 30 passing aims, and
   the first 40 honors problems are steady.
 - **Progress.** When the diploma is earned, which honors problems are listed, and which paper the
@@ -152,5 +176,6 @@ proofs' lemmas are in site/src/rules/proofs.
 
 The page uses Stet's look, icons, dialog, menus, tabs, tooltips, shortcuts, data_table, tree_view
 and zoomable. The pictured family tree is drawn by hand, since tree_view can't join two branches at
-a pairing hat, and tree_view tells the same tree in words. Toasts were left out, because the examiner
-says all that there is to say.
+a pairing hat, and tree_view tells the same tree in words. Toasts were left out, because the
+examiner says all that there is to say, but for a refused spell, which is explained beside the hats'
+buttons.
