@@ -3,7 +3,8 @@
 Spring one rabbit into a hall of multiplying top hats, and finish with exactly the number that the
 examiner asks for. Six papers lead up to thirteen rabbits and a diploma, and honors problems go on
 after that. A family tree grows beside each throw, and explains the count in the basket. Read it,
-give a hat or two another sign by a spell, and a near miss becomes a pass.
+give a hat or two another sign by a spell, and a near miss becomes a pass. Then take an encore, for
+one rabbit more.
 
 It's written in Stet, whose pages are experimental. It has only been tried in Chromium.
 
@@ -11,6 +12,14 @@ It's written in Stet, whose pages are experimental. It has only been tried in Ch
     stet prove --thorough            # proves the claims
     stet test --thorough --scripts   # runs the tests, some of which need Chromium
     stet release                     # writes the site to site/dist
+
+## An open question
+
+Should an encore ever ask for a number that takes a spell? Its ticket always offers one rabbit more,
+but SPEC.md has the examiner ask only for totals found in trial throws, and those have no spells.
+SPEC.md's rule is kept, so the encores stop at the first number that no trial made. Papers 1 to 6 go
+up to 10, 11, 10, 14, 29 and 16, and some honors problems, such as the fourth, have no encore. To go
+further, the examiner would have to make trials with spells too.
 
 ## Playing
 
@@ -76,6 +85,20 @@ stage and the sliders take none, so that a double click doesn't fall through.
   the first paper that hasn't been passed.
 - The diploma is offered whenever paper 6 is open and passed. Once it's earned, the cap in the row
   of papers lists the first unpassed honors problem, and below it each passed one with its stars.
+- A passed paper offers an *encore*, which asks for one rabbit more. Once a throw has made exactly
+  that, with spells or without, the next is offered, and a later miss doesn't take the offer away.
+  Only a throw sprung in this tab since the number was asked counts.
+- The examiner never asks for a number that none of the trials made. Where an encore would, it
+  isn't offered, and the desk says why.
+- A throw is judged against the number that was shown when it was sprung, so no encore is taken in
+  mid-air. Taking one keeps the aim and the spells, readies the stage, and leaves the keys playing.
+- The question, the basket, the verdict, the celebration and the notebook go by an encore's number.
+  It has no stars and no hints, and the examiner repeats neither the paper's remark nor its hint.
+  Its throws go in the paper's notebook.
+- An encore changes no mark, nor the number that the paper asks for. The diploma always says
+  thirteen.
+- An encore isn't saved, and each browser tab has its own. Opening another paper or reloading ends
+  it, and so does losing the paper's pass when the browser's storage is cleared.
 
 ## What's proved
 
