@@ -2,6 +2,7 @@
 import storage
 import ./rules/aim { Aim }
 import ./rules/cascade { Cascade, throw }
+import ./rules/encores { Encores }
 import ./rules/family { lineage }
 import ./rules/hats { Rule }
 import ./rules/letters { letters_of }
@@ -40,6 +41,11 @@ pub live exam = @paper.exam()
 pub live letters = letters_of(@exam.hall)
 pub live sitting = @transcript.sitting(@paper_number)
 
+// `target` is the number that's being asked for, where the exam's own is the paper's.
+pub var encores = Encores()
+pub live target = @encores.target(@exam)
+pub live encore_offer = @encores.offer(@exam, @sitting)
+
 pub var aim = opening_aim
 pub var phase = Phase.aiming
 
@@ -65,7 +71,7 @@ pub live scene = if @phase != :aiming and @cascade is some(thrown) {
   before_throw(@hall)
 }
 
-pub live is_triumph = @phase == :review and @cascade?.total == @exam.target
+pub live is_triumph = @phase == :review and @cascade?.total == @target
 pub live can_ask_hint = @phase != :flying and @sitting.has_hint_left()
 live last_tick = @cascade.map(thrown => final_tick(thrown)) else 0
 
@@ -75,7 +81,8 @@ tested claim if @phase == :review {
     == Attempt { aim: @aim, spells: @spells, total: @scene.in_basket }
 }
 
-tested claim if @phase == :review { @is_triumph == (@scene.in_basket == @exam.target) }
+tested claim if @phase == :review { @is_triumph == (@scene.in_basket == @target) }
+tested claim if @is_triumph { @encores.is_met }
 
 // Until the stage is readied again, its signs are those that the throw was flown with.
 tested claim if @phase != :aiming and @cascade is some(thrown) {
@@ -85,6 +92,7 @@ tested claim if @phase != :aiming and @cascade is some(thrown) {
 pub fn open_paper(number: Int) {
   if number == @paper_number { return }
   @paper_number = number
+  @encores = Encores()
   @cascade = none
   @phase = :aiming
   ready_stage(opening_aim, Spells())
@@ -137,7 +145,14 @@ pub fn spring() {
 }
 
 pub fn finish() {
-  if @phase == :flying { @phase = :review }
+  if @phase != :flying { return }
+  @phase = :review
+  @encores.judge(@exam, @scene.in_basket)
+}
+
+pub fn take_encore() {
+  if @phase == :flying { return }
+  if @encores.accept(@exam, @sitting) { ready_stage(@aim, @spells) }
 }
 
 pub fn ask_hint() {
@@ -154,6 +169,14 @@ pub fn ask_hint() {
 pub fn spotlight(flight: Size?) {
   thrown = @cascade else return
   @lit_flights = flight.map(id => lineage(thrown.flights, id)) else []
+}
+
+// Clearing the browser's storage loses the pass, and then the paper asks for its own number again.
+task end_encore_without_pass {
+  run while @encores.has_begun() and not @sitting.is_passed()
+
+  @encores = Encores()
+  ready_stage(@aim, @spells)
 }
 
 task play {

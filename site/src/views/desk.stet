@@ -18,7 +18,8 @@ live mood: Mood = match game.phase {
 
 live speech: Text = match game.phase {
   :flying => "Silence, please. I am counting."
-  :review => verdict(game.scene.in_basket, game.exam.target)
+  :review => verdict(game.scene.in_basket, game.target)
+  :aiming if game.encores.has_begun() => "An encore? Then the same hall, and one rabbit more."
   :aiming => advice(game.exam.answer)
 }
 
@@ -42,12 +43,18 @@ fn ask_hint(event: PointerEvent) {
   Window.focus("stage")
 }
 
+fn take_encore() {
+  game.take_encore()
+  keys.return_to_stage()
+}
+
 pub view Desk() {
   <section class="desk" aria-label="The examiner" on.keydown={keys.keep_space(event)}>
     <Owl mood={@mood}/>
+    if game.encores.has_begun() { <p class="placard">"Encore {game.encores.taken}"</p> }
     <div class="question">
       <p class="paper">{game.paper.title}</p>
-      <h2>"Exactly " <strong>"{game.exam.target}"</strong> " rabbits, please."</h2>
+      <h2>"Exactly " <strong>"{game.target}"</strong> " rabbits, please."</h2>
       <p class="speech" role="status">"“{@speech}”"</p>
       <Mark/>
     </div>
@@ -58,6 +65,7 @@ view Mark() {
   <div class="mark">
     if game.sitting.is_passed() {
       <p>"Passed " <StarRow count={game.sitting.stars}/></p>
+      <EncoreOffer/>
       <Onward key={game.paper_number}/>
     } else {
       <p>
@@ -70,6 +78,16 @@ view Mark() {
       </button>
     }
   </div>
+}
+
+view EncoreOffer() {
+  match game.encore_offer {
+    :open => <button aria-disabled={game.phase == :flying} on.click={take_encore()}>
+      "Encore"
+    </button>
+    :unfound => <small>"No encore: no trial made {game.target + 1}."</small>
+    :unearned => {}
+  }
 }
 
 view Onward() {

@@ -29,7 +29,7 @@ pub view Notebook() {
     default_sort: "-number",
     is_paged: false,
   )
-  live passes = game.exam.trials.count(trial => trial.total == game.exam.target)
+  live passes = game.exam.trials.count(trial => trial.total == game.target)
 
   <Table
     class="notebook"
@@ -42,7 +42,7 @@ pub view Notebook() {
       match field {
         "actions" => <AimAgain number={entry.number}/>
         "spells" => <SpellList number={entry.number}/>
-        "rabbits" => <b class.exact={entry.rabbits == game.exam.target}>"{entry.rabbits}"</b>
+        "rabbits" => <b class.exact={entry.rabbits == game.target}>"{entry.rabbits}"</b>
         "angle" => "{entry.angle}°"
         else => "{@table.cell_text(entry, field)}"
       }
@@ -51,7 +51,7 @@ pub view Notebook() {
   <p class="trials">
     "The examiner tried all {game.exam.trials.size} aims"
     if not game.spells.is_empty() { " in the hall with no spells" }
-    ", and {@passes} of them made {game.exam.target}."
+    ", and {@passes} of them made {game.target}."
   </p>
 }
 

@@ -57,7 +57,7 @@ view Cast() {
   }
   for runner in game.scene.runners { <RunningRabbit runner={runner}/> }
   for flyer in game.scene.flyers { <Troupe flyer={flyer}/> }
-  <Basket count={game.scene.in_basket} target={game.exam.target}/>
+  <Basket count={game.scene.in_basket} target={game.target}/>
   if game.phase == :flying and game.cascade is some(cascade) {
     <Captions hall={game.hall} cascade={cascade} now={game.tick}/>
   }
