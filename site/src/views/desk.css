@@ -1,4 +1,5 @@
 .desk {
+  container-type: inline-size;
   position: relative;
   grid-area: desk;
   display: grid;
@@ -27,7 +28,7 @@ strong { color: var(--gold); font-size: 1.6em; }
   border-radius: 4px;
   background: var(--cream);
   color: #8f1b33;
-  font: italic 700 0.9rem var(--font-heading);
+  font: italic 700 min(0.9rem, 4.6cqw) var(--font-heading);
   white-space: nowrap;
 }
 
@@ -35,5 +36,6 @@ strong { color: var(--gold); font-size: 1.6em; }
 .speech { min-height: 2lh; font: italic min(1.08rem, 5.6cqw) / 1.25 var(--font-heading); }
 
 .mark { display: flex; align-items: center; justify-content: space-between; gap: 0.4rem; height: 2.5rem; }
-.mark p { margin-right: auto; }
+.mark p { margin-right: auto; line-height: 1.15; }
+.mark small { color: #c5aed0; font-size: inherit; line-height: 1.1; text-align: right; }
 .mark, .mark button { font-size: min(0.9rem, 4.8cqw); }
