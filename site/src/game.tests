@@ -198,11 +198,12 @@ test "until the count, a pass shows nowhere outside the stage and the family tre
 }
 
 // The opening aim misses on each of these, and makes `missed`. Paper 6 has a mark from before.
-table ModelPaper | number: Int | angle: Int | power: Int | target: Int | missed: Int
-    | old_mark: Int {
-  first  | 1 | 60 | 6 | 5  | 6  | 0
-  second | 2 | 75 | 6 | 7  | 8  | 0
-  last   | 6 | 32 | 7 | 13 | 10 | 2
+// The trials made every total from `target` to `most`, and not the next.
+table ModelPaper | number: Int | angle: Int | power: Int | target: Int | missed: Int | old_mark: Int
+    | most: Int {
+  first  | 1 | 60 | 6 | 5  | 6  | 0 | 10
+  second | 2 | 75 | 6 | 7  | 8  | 0 | 11
+  last   | 6 | 32 | 7 | 13 | 10 | 2 | 16
 }
 
 type Deed = miss | pass | hint
@@ -212,6 +213,7 @@ type Step =
   | act(Deed)
   | cast(place: Int, rule: Rule)
   | lift
+  | encore(skips_first: Bool)
   | watch
   | open(ModelPaper)
   | reload
@@ -220,8 +222,9 @@ type Step =
 // Passes are rare, so that a paper has a history before its mark is fixed.
 fn draw_steps(seed: Int) -> List<Step> {
   var rng = random.new(seed), steps = List<Step>()
-  var spell_rng = random.new(-1 - seed)
+  var spell_rng = random.new(-1 - seed), encore_rng = random.new(1000 + seed)
   for _ in 0..30 {
+    if encore_rng.chance(0.4) { steps.push(:encore(encore_rng.chance(0.7))) }
     if spell_rng.chance(0.1) { steps.push(:lift) }
     while spell_rng.chance(0.3) {
       steps.push(:cast(spell_rng.below(5), Rule.all[spell_rng.below(4)]))
@@ -297,7 +300,18 @@ fn total_under(sat: ModelPaper, signs: [Rule], aim: Aim) -> Int {
   throw(hats.map(hat => Hat { ..hat, rule: signs[place_of(hat, hats)] }), aim.arc()).total
 }
 
-// Checks both tabs' marks and spells after each step, and returns each paper's notebook.
+// A tab's encores are modeled by its number, and the totals that it has sprung since that was
+// asked.
+data Question { asked: Int, totals: List<Int> = [] }
+
+fn has_offer(question: Question, sat: ModelPaper, deeds: [Deed], is_in_air: Bool) -> Bool {
+  counted = question.totals[..question.totals.size - Int(is_in_air)]
+  earned(sat, deeds) > 0
+    and (question.asked == sat.target or counted.has(question.asked))
+    and question.asked < sat.most
+}
+
+// Checks both tabs' marks, spells and encores after each step, and returns each paper's notebook.
 fn play_in_two_tabs(steps: [Step]) -> List<List<Text>> {
   tabs = [open_blank_tab(), open_blank_tab()]
   tabs[0].store(:local, "muted", "true")
@@ -309,12 +323,16 @@ fn play_in_two_tabs(steps: [Step]) -> List<List<Text>> {
 
   var deeds = List.filled(3, List<Deed>()), open = [ModelPaper.first; 2], front = 0
   var rows = List.filled(3, List<Text>()), signs = List.filled(2, own_signs(:first))
+  var questions = List.filled(2, Question { asked: ModelPaper.first.target })
 
   // While a tab has a rabbit in the air, this is what had been done before it was sprung.
   var in_air: List<List<List<Deed>>?> = [none, none]
   for step in steps {
     (tab, sat) = (tabs[front], open[front])
-    if step is :act(_) | :cast(_, _) and in_air[front].take() is not none { tab.click("Skip") }
+    if step is :act(_) | :cast(_, _) | :encore(true) and in_air[front].take() is not none {
+      tab.click("Skip")
+    }
+
     match step {
       :act(:hint) => {
         edit done = deeds[Int(sat)]
@@ -330,6 +348,7 @@ fn play_in_two_tabs(steps: [Step]) -> List<List<Text>> {
         in_air[front] = deeds
         total = total_under(sat, signs[front], sent)
         deeds[Int(sat)].push(if total == sat.target { :pass } else { :miss })
+        questions[front].totals.push(total)
         listed = changed_signs(sat, signs[front]).map(it => "{it} ").join("")
         rows[Int(sat)].push("{rows[Int(sat)].size + 1} {sent.angle}° {sent.power} {listed}{total}")
       }
@@ -343,6 +362,13 @@ fn play_in_two_tabs(steps: [Step]) -> List<List<Text>> {
         tab.press_in("Lift all spells", "enter")
         if in_air[front] is none { signs[front] = own_signs(sat) }
       }
+      :encore(_) => {
+        if not tab.is_visible(role(:button, "Encore")) { continue }
+        tab.press_in("Encore", "enter")
+        if in_air[front] is none {
+          questions[front] = Question { asked: questions[front].asked + 1 }
+        }
+      }
       :watch => {
         wait(20s)
         in_air = [none, none]
@@ -350,12 +376,16 @@ fn play_in_two_tabs(steps: [Step]) -> List<List<Text>> {
       :open(next) => {
         tab.click("Paper {next.number}")
         open[front] = next
-        if next != sat { (in_air[front], signs[front]) = (none, own_signs(next)) }
+        if next != sat {
+          (in_air[front], signs[front]) = (none, own_signs(next))
+          questions[front] = Question { asked: next.target }
+        }
       }
       :reload => {
         tab.reload()
         tab.click("Paper {sat.number}")
         (in_air[front], signs[front]) = (none, own_signs(sat))
+        questions[front] = Question { asked: sat.target }
       }
       :change_tabs => front = 1 - front
     }
@@ -363,13 +393,17 @@ fn play_in_two_tabs(steps: [Step]) -> List<List<Text>> {
     for at, either in tabs {
       expect_marks(either, open[at], in_air[at] else deeds)
       expect spells_of(either) == changed_signs(open[at], signs[at]).join(", ")
+      expect text_of(either, ".desk h2 strong") == "{questions[at].asked}"
+      done = (in_air[at] else deeds)[Int(open[at])]
+      expect either.is_visible(role(:button, "Encore"))
+        == has_offer(questions[at], open[at], done, in_air[at] is not none)
     }
   }
 
   rows
 }
 
-test "two tabs always show their own spells, and what all the throws and hints have earned" {
+test "two tabs always show their own spells and encores, and what all the throws and hints have earned" {
   set_time_limit(5m)
   _ = play_in_two_tabs(draw_steps(each(0..8)))
 }
