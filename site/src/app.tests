@@ -144,6 +144,7 @@ test "the help explains every hat, and keys don't play the game behind it" {
     "Two hats at most",
     "keeps a throw's paths",
     "unmaking a ×2",
+    "one rabbit more",
   ] {
     expect tab.has_text(css("dialog"), rule)
   }

@@ -58,6 +58,12 @@ view Help(on.close) {
       "even if you leave. Your first pass fixes the mark. Pass paper 6 for the diploma, and the cap "
       "beside it will list the honors problems."
     </p>
+    <p>
+      "Once you've passed a paper, take an encore, and the examiner asks for one rabbit more. Make "
+      "that number, with spells or without, and another is offered, until the next is one that none "
+      "of his trial throws made. An encore has no stars and no hints, and changes no mark. Opening "
+      "another paper or reloading ends it."
+    </p>
     <shortcuts.Sheet class="keys" commands={keys.commands}/>
     <button class="primary" on.click={on.close()}>"Back to the hall"</button>
   </Dialog>
