@@ -152,6 +152,15 @@ Questions and marks (aim, examiner, sitting, transcript):
   order. Each paper keeps the further of the two hints, and takes the earlier mark if it has none.
 - The text that's saved reads back as the same transcript.
 
+Encores (encores):
+
+- Until one is taken, the number asked for is the paper's own. Taking one adds exactly one to it,
+  and a refusal or a throw leaves it alone.
+- One can be taken just if the paper is passed, any encore before it has been met, and a trial made
+  its number. So some aim always makes that number with no spells.
+- A new encore starts unmet, whatever the notebook holds. The exact count meets it, nothing else
+  does, and no count takes an offer away.
+
 ## Where the proofs stop, and what's only tested
 
 - **Geometry.** The proofs take as given the arc that an aim makes, where a hat's mouth is and which
@@ -165,17 +174,20 @@ Questions and marks (aim, examiner, sitting, transcript):
   wherever the compiler can't prove them. A test works out every throw of the course with no spells,
   with its last scene, its tree and its forecast.
 - **The game's state.** No proof says that game.stet gives the stage and the examiner the same
-  throw, with the same spells. Three `tested claim`s there check it after every event of every page
+  throw, with the same spells. Four `tested claim`s there check it after every event of every page
   test. When spells are lifted, by a hint for one, and that none changes in mid-air, is only tested.
+- **Encores on the page.** That each is judged by this tab's throws alone, that none is taken in
+  mid-air, when they end, and that the page goes by their number while the diploma doesn't.
 - **Letters and paths.** Which letter a hat gets, and what the help says a spell does to a throw's
   paths.
 - **Saving.** No proof says that game.stet saves each throw and hint once, under the right paper.
-  Tests play drawn mixes of throws, hints, spells, changes of paper and reloads in two tabs, in
-  mid-air too, and compare the marks, spells and notebooks with a model. That nothing shows before
-  the count is only tested too. A browser has no lock on its storage, so of two saves that different
-  tabs make within a few milliseconds, one could be lost. Only a spring or a hint saves a sitting. A
-  browser that's killed can lose its last minute of saves. If storage is full, the page says so, and
-  holds the sitting until there's room, unless it's closed or reloaded first.
+  Tests play drawn mixes of throws, hints, spells, encores, changes of paper and reloads in two
+  tabs, in mid-air too, and compare the marks, spells, encores and notebooks with a model. That
+  nothing shows before the count is only tested too. A browser has no lock on its storage, so of two
+  saves that different tabs make within a few milliseconds, one could be lost. Only a spring or a
+  hint saves a sitting. A browser that's killed can lose its last minute of saves. If storage is
+  full, the page says so, and holds the sitting until there's room, unless it's closed or reloaded
+  first.
 - **Drawing.** No claim says what a view draws. Page tests read back the basket, the verdict, the
   tree's troupes and each hat's dots after a throw on every paper. Others cover the hats' signs,
   letters, spells and halos, the animation, the forecast, the tree in words, the notebook and its
