@@ -102,7 +102,9 @@ stage and the sliders take none, so that a double click doesn't fall through.
 
 ## What's proved
 
-The claims are in site/src/rules, and hold for every hall and aim.
+The claims are in site/src/rules, and hold for every hall and aim. They're about the rules alone.
+That the page follows those rules, draws their answers and saves them is only tested, as the next
+section says.
 
 A throw (hats, hall, cascade):
 
@@ -111,25 +113,25 @@ A throw (hats, hall, cascade):
   until it's used up. It's never used more often than its limit.
 - Each hat does exactly the arithmetic of its rule, on the troupe that went in. A waiting rabbit
   can only come out of the hat that it went into.
-- A troupe's children are just those that its hat let out, in number and in size. They start from
-  that hat, with the speed that's worked out for their parent, and twins take one exit each.
+- Every later troupe is one that a hat let out, and each that's let out flies, with the right number
+  of rabbits. It leaves that hat as fast as its parent came in, and twins take one exit each.
 
 Spells (spells):
 
 - A spell changes a hat's sign and nothing else, and at most two hats differ from the hall with no
   spells. The claims on a throw hold under any spells, since they hold for every hall.
-- Casting is refused just if it would put a third hat under a spell, and then nothing changes.
-  Otherwise that hat gets the sign, its own sign lifts its spell, and no other hat is touched.
+- A spell on a third hat is refused, and changes nothing. Any other gives its hat the sign, and
+  touches no other hat. Giving a hat its own sign lifts its spell.
 
 What's worked out for the page to show (scene, words, family, ledger):
 
-- When the show is over, the basket has the total that's marked, nothing moves, and a hat holds a
-  rabbit just if one was left there. Until then the basket never has more, and each rabbit that has
+- When a throw is over, the basket has its total, nothing moves, and the hats that hold a rabbit are
+  those where one was left waiting. Until then the basket never has more, and each rabbit that has
   landed is in it or running to it.
 - At every tick, a hat's dots are the uses that it has left. No troupe's middle flies into a halo
   and past its hat while a dot is lit.
 - The verdict ends in "You pass!" if and only if the count is exact, and it begins with that count
-  unless the basket is empty.
+  unless the basket is empty. How many it says are missing or extra is only tested.
 - The family tree has every flight once, in the row below its parent. A line of descent goes from
   the spring, parent by parent, to the troupe that was picked.
 - The count is the one rabbit, plus twins and companions, less those swallowed or left waiting.
@@ -137,37 +139,39 @@ What's worked out for the page to show (scene, words, family, ledger):
 
 Questions and marks (aim, examiner, sitting, transcript):
 
-- The examiner tries every aim once. The number asked for is the result of one of them, and it's
-  steady whenever any trial is.
-- Recording a throw adds one line to its paper's notebook, with the spells that are given and the
-  total that it makes under them. It passes an unpassed paper if and only if that's the exact
-  number.
-- The first pass earns the stars that the rules above give for all the throws and hints in the
-  sitting, which are those that were on offer.
-- No method of the transcript changes a mark once it's earned, or takes back a throw or a hint. A
-  throw or a hint changes no other paper, and an old mark goes only to a paper that has none.
+- The examiner tries every aim once. A paper's own number is the total of one of those trials, and
+  it's steady if any of them is.
+- A throw adds one line to its paper's notebook, with its aim, its spells and the total that they
+  make. It passes an unpassed paper if and only if that total is the paper's number.
+- The first pass earns the stars that were on offer. Those follow the scale above, counting all of
+  that paper's throws and hints.
+- No throw or hint changes a mark that's been earned, takes back an earlier throw or hint, or
+  touches another paper.
 - Each hint takes one star off the offer, but never the last. The first gives the power of a
-  passing aim, and the second gives all of it. Recorded with no spells, that aim always passes.
-- Taking over a transcript from before spells adds the throws that are past those already taken, in
-  order. Each paper keeps the further of the two hints, and takes the earlier mark if it has none.
-- The text that's saved reads back as the same transcript.
+  passing aim, and the second gives all of it. Thrown with no spells, that aim always passes.
+- Throws that an older version of the page saved are added once each, in order, and its hints stay
+  taken. Its mark goes only to a paper that has none, and is taken as it is, whatever throws and
+  hints this version has seen.
+- The text that's written for a save reads back as the same marks, throws and hints. A save can
+  still be lost, as "Saving" says below.
 
 Encores (encores):
 
-- Until one is taken, the number asked for is the paper's own. Taking one adds exactly one to it,
-  and a refusal or a throw leaves it alone.
-- One can be taken just if the paper is passed, any encore before it has been met, and a trial made
-  its number. So some aim always makes that number with no spells.
-- A new encore starts unmet, whatever the notebook holds. The exact count meets it, nothing else
-  does, and no count takes an offer away.
+- The number asked for starts as the paper's own, and each encore adds exactly one. A throw never
+  changes it.
+- An encore is offered if and only if the paper is passed, any encore before it has been met, and a
+  trial made its number. So some aim always makes that number with no spells, though it needn't be
+  steady.
+- A new encore starts unmet, whatever the notebook holds. Only the exact count meets it, and no
+  later throw takes away the offer of the next.
 
 ## Where the proofs stop, and what's only tested
 
 - **Geometry.** The proofs take as given the arc that an aim makes, where a hat's mouth is and which
   way its exits point, and an arc's positions, speeds and landing time. Those are tested, on every
   throw of the six papers with no spells. A touch is looked for once a tick, so a troupe's middle
-  can graze the rim of a halo between two ticks. In those throws, that's never by as much as a
-  hundredth of its radius.
+  can graze the rim of a halo between two ticks. When those throws were measured, that was never
+  by as much as a hundredth of its radius.
 - **The middle of the show.** Which troupes are in the air and where, and which hats are busy or
   hold a rabbit, until the show is over.
 - **Panics.** No claim rules one out. Indexes, overflow and `require` lines are checked at run time
@@ -186,8 +190,10 @@ Encores (encores):
   nothing shows before the count is only tested too. A browser has no lock on its storage, so of two
   saves that different tabs make within a few milliseconds, one could be lost. Only a spring or a
   hint saves a sitting. A browser that's killed can lose its last minute of saves. If storage is
-  full, the page says so, and holds the sitting until there's room, unless it's closed or reloaded
-  first.
+  full, the page says so, and holds the sitting until there's room. It's saved at the next throw or
+  hint after that, and lost if the tab is closed or reloaded first. It's also lost if another tab
+  saves first, which is a bug (see REVIEWS.md). Saved text that can't be read gives a fresh start,
+  with no warning.
 - **Drawing.** No claim says what a view draws. Page tests read back the basket, the verdict, the
   tree's troupes and each hat's dots after a throw on every paper. Others cover the hats' signs,
   letters, spells and halos, the animation, the forecast, the tree in words, the notebook and its
