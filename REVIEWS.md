@@ -67,3 +67,66 @@ README.md names the first five of these, and each was tried.
   opens at once.
 
 Only Chromium was tried, with emulated touch, and nobody listened to the sounds.
+
+## 2027-01-08, a second look, at 4c84e55
+
+This one looked where the first didn't: presses that scroll the page, small and zoomed windows, real
+older builds, and the notebook. It found two more bugs, both seen in the released page in Chromium.
+The code hasn't changed, so the two above are still open.
+
+### Bugs, worst first
+
+**3. On a phone, a double tap on "Aim as for throw" sets some other aim.**
+
+- *Input.* With nothing saved, at 375 by 667 with touch, open paper 6. Throw 45/7, and then 70/9,
+  which makes 11. Open "Notebook", scroll to the foot of the page, and tap "Aim as for throw 2"
+  twice, a fifth of a second apart. Make G a pair hat, and press "Spring!".
+- *Right answer.* The aim is 70/9, and the throw makes 13 for three stars, as it does after a single
+  tap. The player asked for throw 2's aim, and never meant to touch the stage.
+- *What it did.* The page jumped up between the taps, and the aim became 30/12. The throw made 15,
+  and the offer fell to two stars for good. Only the sliders and the dotted lines show the change.
+- *Elsewhere.* On paper 1, a double press on that button also gave a wrong aim at 320 by 568, 360 by
+  640, 390 by 664, 412 by 780 and 844 by 390, and by mouse at 800 by 700. It didn't at 390 by 844 or
+  1280 by 800.
+- *The second hint does it too.* At 320 by 460 on paper 1, take one hint, scroll to the top, and
+  double-tap "Hint". The examiner says "60° at power 6", but the aim is 36/12, and not 60/6.
+
+**4. The smallest phones on their sides, and a zoomed window, cut off the controls.**
+
+- *Input.* Open the page at 480 by 320 with touch. Or open it in a window of 1280 by 720, zoomed to
+  300%.
+- *Right answer.* The controls fit the width. README.md has the page fit "phones from 320 pixels
+  wide, upright or on their sides".
+- *What it did.* At 480 by 320, the page is 514 wide and scrolls sideways. The power slider, "Skip"
+  and the help's button run off the edge. At 533 by 320 it's 542 wide, and at 568 by 320 it's 572
+  once the diploma is earned. At 300%, the power slider and "Skip" are all but out of sight, and the
+  help's button is wholly so. The examiner's words and "Encore" are then no larger than at 100%.
+
+### For the owner to decide
+
+- **A tab that still has the page from before spells can earn too many stars.** README.md names this
+  gap. On paper 2, that tab took a hint and threw 45/7 and 55/7, while today's page threw 50/7 and
+  46/7. The old tab then passed with 75/6. Today's page shows five throws and two stars, where five
+  throws and a hint earn one.
+- **A pinch on the stage spends a throw, and doesn't zoom.** README.md warns only of swipes. The
+  hats are small on a phone, so a player may well try it.
+- **In dark high-contrast mode, the family tree's letters can hardly be seen.** They're dark on
+  black, and so is the number of the open paper on its dark red. Spells are cast by those letters.
+- **After a click on the sound's button, Space doesn't throw,** as after "Skip" above.
+
+### What else was tried, and held
+
+- Builds of ee8751b and 1aa2578, open beside today's: their marks, hints and throws each came over
+  once. A frozen tab, and one that came Back, caught up with another tab's hint and pass.
+- About 4,000 random clicks, taps, drags, keys and reloads raised no error, and lost no throw or
+  mark. At each verdict, the basket, the aim and the number of spells were those of the saved throw.
+- A notebook of 300 throws with spells shows every line rightly, in three orders and at two widths.
+- With two ×2 spells, the largest throw on the first 16 papers makes 63. The basket, the tree and
+  the sum agree on it. The first 1,000 honors problems all ask for a steady total.
+- With touch, the six papers fit in 15 other windows from 320 by 568 to 1024 by 768, through a miss,
+  a hint, a pass and an encore, and the stage stays put.
+- Storage that's blocked, a tap on a scrolled or magnified page, Space while a slider is held, keys
+  behind the diploma, muting, and a processor six times slower.
+
+Again, only Chromium was tried. Touch, zoom and high contrast were emulated, and nobody listened to
+the sounds.
