@@ -13,14 +13,6 @@ It's written in Stet, whose pages are experimental. It has only been tried in Ch
     stet test --thorough --scripts   # runs the tests, some of which need Chromium
     stet release                     # writes the site to site/dist
 
-## An open question
-
-Should an encore ever ask for a number that takes a spell? Its ticket always offers one rabbit more,
-but SPEC.md has the examiner ask only for totals found in trial throws, and those have no spells.
-SPEC.md's rule is kept, so the encores stop at the first number that no trial made. Papers 1 to 6 go
-up to 10, 11, 10, 14, 29 and 16, and some honors problems, such as the fourth, have no encore. To go
-further, the examiner would have to make trials with spells too.
-
 ## Playing
 
 Drag on the stage to aim, and let go. Or use the sliders, or the arrow keys and Space. Dotted lines
@@ -66,9 +58,9 @@ stage and the sliders take none, so that a double click doesn't fall through.
   them, and aiming as for it puts on just those. A throw that was saved before spells has none.
 - The number asked for, the hints and the notebook's count of passing aims are about the hall with
   no spells, so every paper can be passed without one.
-- The examiner first throws with all 780 aims, and prefers a *steady* total: two or more rabbits,
-  from an aim that has five neighbors with the same result. Neighbors are within two degrees and
-  one notch of power.
+- The examiner first throws with all 780 aims. For a paper's own number he prefers a *steady* total:
+  two or more rabbits, from an aim that has five neighbors with the same result. Neighbors are
+  within two degrees and one notch of power. An encore's number needn't be steady.
 - A pass earns three stars within three throws, two within eight, and one after that. Each of the
   two hints costs a star, but never the last.
 - Each paper, honors problems included, has one sitting for good. The browser keeps its throws and
@@ -88,8 +80,9 @@ stage and the sliders take none, so that a double click doesn't fall through.
 - A passed paper offers an *encore*, which asks for one rabbit more. Once a throw has made exactly
   that, with spells or without, the next is offered, and a later miss doesn't take the offer away.
   Only a throw sprung in this tab since the number was asked counts.
-- The examiner never asks for a number that none of the trials made. Where an encore would, it
-  isn't offered, and the desk says why.
+- The examiner never asks for a number that none of the trials made, so never for one that takes a
+  spell. Where an encore would, it isn't offered, and the desk says why. Papers 1 to 6 go up to 10,
+  11, 10, 14, 29 and 16, and some honors problems, such as the fourth, have no encore.
 - A throw is judged against the number that was shown when it was sprung, so no encore is taken in
   mid-air. Taking one keeps the aim and the spells, readies the stage, and leaves the keys playing.
 - The question, the basket, the verdict, the celebration and the notebook go by an encore's number.
