@@ -178,6 +178,56 @@ test "while storage is full the sitting goes on, and it's all saved once there's
   expect mark_of(tab) == "Passed ★★☆" and notebook_of(tab).size == 3
 }
 
+test "a pass that was held back is saved with the next throw, though another tab has saved since" {
+  set_time_limit(120s)
+  (first, second) = (open_tab("/"), open_tab("/"))
+  throw_at(first, 45, 7)
+  first.set_storage_full(true)
+  throw_at(first, 60, 6)
+  first.set_storage_full(false)
+  second.click("Paper 2")
+  throw_at(second, 45, 7)
+  expect first.count(role(:alert)) == 1
+  throw_at(first, 46, 7)
+  expect first.count(role(:alert)) == 0
+  first.click("Paper 3")
+  throw_at(first, 54, 9)
+
+  first.reload()
+  expect marks_of(first)[..3] == ["★★★", "☆☆☆", "★★★"]
+  for (paper, rows) in [
+    (1, "1 45° 7 6, 2 60° 6 5, 3 46° 7 9"),
+    (2, "1 45° 7 8"),
+    (3, "1 54° 9 8"),
+  ] {
+    first.click("Paper {paper}")
+    expect notebook_of(first).join(", ") == rows
+  }
+}
+
+test "what was held back comes after another tab's throws, and gives way to its mark" {
+  set_time_limit(120s)
+  (first, second) = (open_tab("/"), open_tab("/"))
+  first.set_storage_full(true)
+  first.click("Hint, for a star")
+  throw_at(first, 60, 6)
+  expect mark_of(first) == "Passed ★★☆"
+  first.set_storage_full(false)
+  for (angle, power) in [(46, 7), (60, 6)] { throw_at(second, angle, power) }
+  throw_at(first, 45, 7)
+
+  for tab in [first, second] {
+    for reloads in [false, true] {
+      if reloads { tab.reload() }
+      tab.click("Paper 1")
+      take_aim(tab, 50, 7)
+      expect mark_of(tab) == "Passed ★★★"
+      expect text_of(tab, ".speech") == "“Between ourselves, I should use power 6.”"
+      expect notebook_of(tab) == ["1 46° 7 9", "2 60° 6 5", "3 60° 6 5", "4 45° 7 6"]
+    }
+  }
+}
+
 test "until the count, a pass shows nowhere outside the stage and the family tree" {
   tab = open_tab("/")
   tab.click("Turn sound off")
