@@ -69,6 +69,10 @@ stage and the sliders take none, so that a double click doesn't fall through.
 - A throw counts once it's sprung, so leaving or reloading records it as Skip would. The tab that
   sprang it shows the marks and the notebook as they were until the count. Another tab shows the
   result at once.
+- If storage is full, the page warns of it, and the tab holds back its throws and hints. It shows
+  them after whatever other tabs save meanwhile. Its next throw or hint that finds room saves them
+  all there, once each, and the warning goes. Hints add up, to two at most. A held pass keeps its
+  stars, unless that paper has a saved mark by then.
 - What was saved before spells is only read, so a tab that still has that page can't strip a throw
   of its spells. Its throws, hints and marks show up here, but it doesn't see those made here.
 - The first pass fixes the mark. Later throws go in the notebook, and change no mark. A mark that
@@ -145,6 +149,9 @@ Questions and marks (aim, examiner, sitting, transcript):
 - Throws that an older version of the page saved are added once each, in order, and its hints stay
   taken. Its mark goes only to a paper that has none, and is taken as it is, whatever throws and
   hints this version has seen.
+- What a tab holds back is exactly what its record has beyond the saved one. Added to any later
+  record, each held throw comes once, in order, after those that were there, and the hints add up
+  to two at most. A held pass keeps its stars, unless the paper has a mark.
 - The text that's written for a save reads back as the same marks, throws and hints. A save can
   still be lost, as "Saving" says below.
 
@@ -179,14 +186,13 @@ Encores (encores):
   paths.
 - **Saving.** No proof says that game.stet saves each throw and hint once, under the right paper.
   Tests play drawn mixes of throws, hints, spells, encores, changes of paper and reloads in two
-  tabs, in mid-air too, and compare the marks, spells, encores and notebooks with a model. That
-  nothing shows before the count is only tested too. A browser has no lock on its storage, so of two
-  saves that different tabs make within a few milliseconds, one could be lost. Only a spring or a
-  hint saves a sitting. A browser that's killed can lose its last minute of saves. If storage is
-  full, the page says so, and holds the sitting until there's room. It's saved at the next throw or
-  hint after that, and lost if the tab is closed or reloaded first. It's also lost if another tab
-  saves first, which is a bug (see REVIEWS.md). Saved text that can't be read gives a fresh start,
-  with no warning.
+  tabs, in mid-air too, and compare the marks, spells, encores and notebooks with a model. Another
+  model has storage fill and empty under two tabs, and checks that each holds back and saves when it
+  should. That nothing shows before the count is only tested too. A browser has no lock on its
+  storage, so of two saves that different tabs make within a few milliseconds, one could be lost.
+  Only a spring or a hint saves a sitting, so what's held back is lost if the tab is closed or
+  reloaded before one finds room. A browser that's killed can lose its last minute of saves. Saved
+  text that can't be read gives a fresh start, with no warning.
 - **Drawing.** No claim says what a view draws. Page tests read back the basket, the verdict, the
   tree's troupes and each hat's dots after a throw on every paper. Others cover the hats' signs,
   letters, spells and halos, the animation, the forecast, the tree in words, the notebook and its

@@ -11,7 +11,7 @@ import ./rules/scene { before_throw, final_tick, scene_at }
 import ./rules/sitting { Attempt }
 import ./rules/spells { Spells }
 import ./rules/stage
-import ./rules/transcript { OldMarks, Transcript }
+import ./rules/transcript { Backlog, OldMarks, Transcript }
 
 // In review, the stage stays as the last throw left it, until the player aims again.
 pub type Phase = aiming | flying | review
@@ -24,11 +24,34 @@ live old_marks = storage.slot("transcript", OldMarks {})
 live old_sittings = storage.slot("sittings", Transcript())
 live saved = storage.slot("notebooks", Transcript())
 
-live on_record = {
+// A slot whose save has failed stops following other tabs. So `saved` only reads, this only writes,
+// and what couldn't be written waits in `backlog`.
+live saver = storage.slot("notebooks", Transcript())
+var backlog = Backlog()
+
+live in_storage = {
   var all = @saved.value
   all.inherit(@old_sittings.value)
   all.credit(@old_marks.value)
   all
+}
+
+live on_record = {
+  var all = @in_storage
+  all.add(@backlog)
+  all
+}
+
+// Makes a change to the newest record, and saves it with all that was held back.
+fn save<R>(change: fn(edit Transcript) -> R) -> R {
+  @saved.read_again()
+  @saver.read_again()
+  var all = copy @on_record
+  outcome = change(edit all)
+  @saver.set(all)
+  @saved.read_again()
+  @backlog = if @saver.has_failed { all.since(@in_storage) } else { Backlog() }
+  outcome
 }
 
 // A throw is on record once it's sprung, so until the count the page shows what was there before.
@@ -75,9 +98,10 @@ pub live is_triumph = @phase == :review and @cascade?.total == @target
 pub live can_ask_hint = @phase != :flying and @sitting.has_hint_left()
 live last_tick = @cascade.map(thrown => final_tick(thrown)) else 0
 
-// The rules are proved one at a time. These say that they're all given the same throw.
+// The rules are proved one at a time. These say that they're all given the same throw. One that's
+// held back stays last in the notebook, while other tabs save theirs.
 tested claim if @phase == :review {
-  @sitting.throws.get(@throw_number - 1)
+  @sitting.throws.get((if @saver.has_failed { @sitting.throws.size } else { @throw_number }) - 1)
     == Attempt { aim: @aim, spells: @spells, total: @scene.in_basket }
 }
 
@@ -128,15 +152,8 @@ pub fn lift_spells() {
 pub fn spring() {
   if @phase == :flying { return }
   @before_spring = @on_record
-  (earlier, marks) = (@old_sittings.value, @old_marks.value)
-  (number, asked, thrown, under) = (@paper_number, @exam, @aim, @spells)
-  @saved.change(it => {
-    it.inherit(earlier)
-    it.credit(marks)
-    it.record(number, asked, thrown, under)
-  })
-
-  @throw_number = @on_record.sitting(number).throws.size
+  save(it => it.record(@paper_number, @exam, @aim, @spells))
+  @throw_number = @on_record.sitting(@paper_number).throws.size
   @cascade = throw(@hall, @aim.arc())
   @clock = 0.0
   @lit_flights = []
@@ -157,12 +174,7 @@ pub fn take_encore() {
 
 pub fn ask_hint() {
   if not @can_ask_hint { return }
-  (earlier, number, asked, held) = (@old_sittings.value, @paper_number, @exam, @aim)
-  hinted = @saved.change(it => {
-    it.inherit(earlier)
-    it.take_hint(number, asked, held)
-  })
-
+  hinted = save(it => it.take_hint(@paper_number, @exam, @aim))
   ready_stage(hinted, Spells())
 }
 

@@ -124,6 +124,49 @@ pub fn Sitting.inherit(edit self, earlier: Sitting) {
   @credit(earlier.stars)
 }
 
+// What a tab has added to a sitting, and couldn't save. It has `stars` if it passed the paper.
+pub data Held { throws: List<Attempt> = [], hints: Size = 0, stars: Stars = 0 }
+
+// `held` is all that `now` has and `saved` doesn't.
+pub spec fn is_difference(held: Held, saved: Sitting, now: Sitting) -> Bool {
+  now.throws == saved.throws + held.throws
+    and hints_taken(now.hint) == hints_taken(saved.hint) + held.hints
+    and held.stars == if saved.stars > 0 { 0 } else { now.stars }
+}
+
+pub fn Sitting.since(self, saved: Sitting) -> Held {
+  require saved.throws.size <= @throws.size and saved.hint.cost <= @hint.cost
+  claim if forgets_nothing(saved, self) { is_difference(result, saved, self) }
+
+  Held {
+    throws: @throws[saved.throws.size..],
+    hints: @hint.cost - saved.hint.cost,
+    stars: if saved.is_passed() { 0 } else { @stars },
+  }
+}
+
+// Each held throw comes once, after those that were there, and the hints add up. A held pass keeps
+// its stars, unless there's a mark already.
+pub spec fn has_added(before: Sitting, after: Sitting, held: Held) -> Bool {
+  after.throws == before.throws + held.throws
+    and hints_taken(after.hint) == min(hints_taken(before.hint) + held.hints, 2)
+    and after.stars == (if before.stars > 0 { before.stars } else { held.stars })
+    and after.inherited == before.inherited
+}
+
+pub fn Sitting.add(edit self, held: Held) {
+  claim has_added(old self, self, held)
+
+  @throws.extend(held.throws)
+  @hint = match @hint.cost + held.hints {
+    0 => :unasked
+    1 => :power
+    else => :whole_aim
+  }
+
+  @credit(held.stars)
+}
+
 pub fn Sitting.has_hint_left(self) -> Bool {
   claim result == (hints_taken(@hint) < 2 and @stars == 0)
 

@@ -4,7 +4,7 @@ import ./aim { Aim }
 import ./cascade { throw }
 import ./examiner { Exam }
 import ./papers { course }
-import ./sitting { Attempt, Hint, Sitting, Stars, forgets_nothing, has_inherited }
+import ./sitting { Attempt, Held, Hint, Sitting, Stars, forgets_nothing, has_added, has_inherited, is_difference }
 import ./spells { Spells }
 
 // Before sittings were saved, the page kept only the best mark for each paper.
@@ -91,6 +91,30 @@ spec fn is_credited(before: Sitting, after: Sitting, old_mark: Int) -> Bool {
   after.throws == before.throws
     and after.hint == before.hint
     and after.stars == if before.stars > 0 { before.stars } else { old_mark }
+}
+
+// What a tab holds back on each paper, until it can save.
+pub type Backlog = Map<Int, Held>
+
+pub fn Transcript.since(self, saved: Transcript) -> Backlog {
+  claim every paper: Int {
+    if forgets_nothing(saved.sitting(paper), @sitting(paper)) {
+      is_difference(result.get(paper) else Held {}, saved.sitting(paper), @sitting(paper))
+    }
+  }
+
+  var backlog = Backlog()
+  for paper, sitting in @sittings { backlog[paper] = sitting.since(saved.sitting(paper)) }
+
+  backlog
+}
+
+pub fn Transcript.add(edit self, backlog: Backlog) {
+  claim every paper: Int {
+    has_added((old self).sitting(paper), @sitting(paper), backlog.get(paper) else Held {})
+  }
+
+  for paper, held in backlog { @sittings.get_or_insert(paper, Sitting()).add(held) }
 }
 
 pub fn Transcript.has_diploma(self) -> Bool { @stars(course.size) > 0 }
