@@ -1,5 +1,5 @@
 import test_tabs { BoundingBox, BrowserTab, css, open_tab, wait }
-import ./playing { mark_of, take_aim, text_of, throw_at }
+import ./playing { mark_of, notebook_of, take_aim, text_of, throw_at }
 
 with test_tabs
 
@@ -101,14 +101,31 @@ test "a drag is called off by Escape, or by going back to the spring" {
   expect aim_of(tab) == "45° | 7" and not is_flying(tab)
 }
 
-test "a second finger doesn't aim or throw, and nor does a touch that's canceled" {
+test "a touch that's canceled doesn't aim or throw" {
   tab = open_tab("/")
   tab.finger_down(css("#stage"), 254.0, 334.0)
-  tab.finger_down(css("#stage"), 400.0, 300.0, finger: 2)
-  tab.finger_up(finger: 2)
   expect aim_of(tab) == "60° | 6" and not is_flying(tab)
   tab.cancel_touch()
   expect aim_of(tab) == "45° | 7" and not is_flying(tab)
+}
+
+test "a pinch throws nothing, whichever finger lifts first, and a drag then throws as usual" {
+  set_time_limit(120s)
+  tab = open_tab("/")
+  tab.resize(375, 667)
+  stage = css("#stage")
+  tab.finger_down(stage, 380.0, 340.0)
+  tab.finger_down(stage, 480.0, 340.0, finger: 2)
+  tab.finger_move(stage, 280.0, 300.0)
+  tab.finger_move(stage, 600.0, 400.0, finger: 2)
+  for finger in each([1, 2], [2, 1]) { tab.finger_up(finger: finger) }
+  expect aim_of(tab) == "45° | 7" and not is_flying(tab) and notebook_of(tab).is_empty()
+
+  tab.finger_down(stage, 400.0, 400.0)
+  tab.finger_move(stage, 254.0, 334.0)
+  tab.finger_up()
+  tab.click("Skip")
+  expect notebook_of(tab) == ["1 60° 6 5"]
 }
 
 // Clicks or taps the middle of a part of the window, whatever is there by now.
