@@ -1,3 +1,4 @@
+import random
 import test_tabs { BoundingBox, BrowserTab, css, open_tab, wait }
 import ./playing { mark_of, notebook_of, take_aim, text_of, throw_at }
 
@@ -126,6 +127,34 @@ test "a pinch throws nothing, whichever finger lifts first, and a drag then thro
   tab.finger_up()
   tab.click("Skip")
   expect notebook_of(tab) == ["1 60° 6 5"]
+}
+
+test "from when two fingers are down until the last lifts, wherever they are, none aims or throws" {
+  set_time_limit(120s)
+  var rng = random.new(each(0..3))
+  tab = open_tab("/")
+  tab.click("Turn sound off")
+  tab.resize(375, 667)
+  (stage, desk) = (css(".proscenium"), css(".desk"))
+  for (first, second) in [(stage, stage), (stage, desk), (desk, stage)] {
+    tab.finger_down(first, 150.0, 40.0)
+    tab.finger_down(second, 250.0, 60.0, finger: 2)
+    var down: List<Int> = [1, 2], comings = 2
+    while not down.is_empty() {
+      (x, y) = (200.0 + 500.0 * rng.float(), 100.0 + 300.0 * rng.float())
+      finger = 1 + rng.below(3)
+      if down.find(finger) is some(at) {
+        tab.finger_move(css("#stage"), x, y, finger: finger)
+        tab.finger_up(finger: down.remove(at))
+      } else if comings > 0 {
+        tab.finger_down(css("#stage"), x, y, finger: finger)
+        down.push(finger)
+        comings -= 1
+      }
+
+      expect aim_of(tab) == "45° | 7" and not is_flying(tab)
+    }
+  }
 }
 
 // Clicks or taps the middle of a part of the window, whatever is there by now.
