@@ -28,8 +28,11 @@ the focus stays on that hat for the next spell.
 
 A click or a tap only aims, if it never moves 8 screen pixels from where it began. Any longer drag
 throws. That includes a swipe over the stage that was meant to scroll, which can't be told from a
-drag, so scroll from outside the stage. For half a second after a press in a dialog or a menu, the
-stage and the sliders take none, so that a double click doesn't fall through.
+drag, so scroll from outside the stage. A second finger, on the stage or beside it, calls off the
+drag: the aim goes back, and no finger aims or throws until all have lifted. The stage doesn't zoom.
+
+For half a second after a press in a dialog or a menu, the stage and the sliders take none, so that
+a double click doesn't fall through.
 
 ## The rules
 

@@ -1,4 +1,5 @@
 // Aiming with a pointer, which throws when it's let go after a drag.
+import browser
 import ./game
 import ./rules/aim { Aim, aim_toward }
 import ./rules/stage { Point }
@@ -26,10 +27,19 @@ pub var drag: Drag? = none
 pub fn press(event: PointerEvent) {
   if event.button != 0 or game.phase == :flying or @is_held_off { return }
 
-  // A second finger mustn't take the aim from the first.
-  if @drag is some(drag) and drag.pointer != event.id { return }
+  // Only a pointer that's alone can aim.
+  if joins_other_fingers(event) or (@drag is some(drag) and drag.pointer != event.id) { return }
   @drag = Drag { pointer: event.id, aim_before: game.aim, start: on_screen(event) }
   move(event)
+}
+
+fn joins_other_fingers(event: PointerEvent) -> Bool {
+  event.touch and browser.event_of(event.handle)?.as<browser.PointerEvent>()?.is_primary == false
+}
+
+// This hears every press on the page, since a pinch can have a finger beside the stage.
+pub fn cancel_for_second_pointer(event: PointerEvent) {
+  if @drag?.pointer != event.id { cancel() }
 }
 
 pub fn move(event: PointerEvent) {
