@@ -1,6 +1,6 @@
 import random
-import test_tabs { BoundingBox, BrowserTab, css, open_tab, wait }
-import ./playing { mark_of, notebook_of, take_aim, text_of, throw_at }
+import test_tabs { BrowserTab, css, open_tab, wait }
+import ./playing { aim_of, is_flying, mark_of, notebook_of, press_on, take_aim, text_of, throw_at }
 
 with test_tabs
 
@@ -12,9 +12,6 @@ fn begin_drag(tab: BrowserTab) {
   tab.pointer_down()
   point_at(tab, 254.0, 334.0)
 }
-
-fn aim_of(tab: BrowserTab) -> Text { text_of(tab, ".controls b") }
-fn is_flying(tab: BrowserTab) -> Bool { tab.is_disabled("Angle") }
 
 test "a drag aims, and letting go throws" {
   tab = open_tab("/")
@@ -154,22 +151,6 @@ test "from when two fingers are down until the last lifts, wherever they are, no
 
       expect aim_of(tab) == "45° | 7" and not is_flying(tab)
     }
-  }
-}
-
-// Clicks or taps the middle of a part of the window, whatever is there by now.
-fn press_on(tab: BrowserTab, place: BoundingBox, by_finger: Bool) {
-  front = css(if tab.count(css("dialog")) > 0 { "dialog" } else { "html" })
-  origin = tab.bounding_box(front)
-  x = place.x + place.width / 2.0 - origin.x
-  y = place.y + place.height / 2.0 - origin.y
-  if by_finger {
-    tab.finger_down(front, x, y)
-    tab.finger_up()
-  } else {
-    tab.point_at(front, x, y)
-    tab.pointer_down()
-    tab.pointer_up()
   }
 }
 

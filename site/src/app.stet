@@ -12,7 +12,11 @@ import ./views/theater { Theater }
 import ./views/wand { Wand }
 
 view Page() {
-  <div class="page dark" on.keydown={keys.press(event)} on.pointerdown={aiming.cancel_for_second_pointer(event)}>
+  <div
+    class="page dark"
+    on.keydown={keys.press(event)}
+    on.pointerdown={aiming.cancel_for_second_pointer(event)}
+  >
     <header on.keydown={keys.keep_space(event)}>
       <h1>"The Rabbit Examination"</h1>
       <Syllabus/>

@@ -20,6 +20,22 @@ pub fn cast_on(tab: BrowserTab, letter: Str, sign: Str) {
   tab.click(css("[role=menu] b", text: sign))
 }
 
+// Clicks or taps the middle of a part of the window, whatever is there by now.
+pub fn press_on(tab: BrowserTab, place: BoundingBox, by_finger: Bool) {
+  front = css(if tab.count(css("dialog")) > 0 { "dialog" } else { "html" })
+  origin = tab.bounding_box(front)
+  x = place.x + place.width / 2.0 - origin.x
+  y = place.y + place.height / 2.0 - origin.y
+  if by_finger {
+    tab.finger_down(front, x, y)
+    tab.finger_up()
+  } else {
+    tab.point_at(front, x, y)
+    tab.pointer_down()
+    tab.pointer_up()
+  }
+}
+
 // The hats that the stage marks as under a spell, as in "E pair, F +1".
 pub fn spells_of(tab: BrowserTab) -> Text {
   (letters, signs) = (tab.texts(css(".hat-label")), tab.texts(css(".hat .sign")))
@@ -33,6 +49,9 @@ pub fn letter_of(tab: BrowserTab, hat: Str) -> Text {
 }
 
 pub fn text_of(tab: BrowserTab, selector: Str) -> Text { tab.texts(css(selector)).join(" | ") }
+
+pub fn aim_of(tab: BrowserTab) -> Text { text_of(tab, ".controls b") }
+pub fn is_flying(tab: BrowserTab) -> Bool { tab.is_disabled("Angle") }
 
 // What the desk says has been earned, or is on offer.
 pub fn mark_of(tab: BrowserTab) -> Text { text_of(tab, ".mark p") }

@@ -4,7 +4,9 @@ import ./aim { Aim }
 import ./cascade { throw }
 import ./examiner { Exam }
 import ./papers { course }
-import ./sitting { Attempt, Held, Hint, Sitting, Stars, forgets_nothing, has_added, has_inherited, is_difference }
+import ./sitting {
+  Attempt, Held, Hint, Sitting, Stars, forgets_nothing, has_added, has_inherited, is_difference,
+}
 import ./spells { Spells }
 
 // Before sittings were saved, the page kept only the best mark for each paper.
