@@ -50,3 +50,88 @@ test "a double tap for the second hint leaves its aim, and a tap half a second l
   press_on(tab, place, true)
   expect aim_of(tab) == "36° | 12"
 }
+
+// The number asked for, the mark, the aim and the spells, and whatever is in the air or open.
+fn state_of(tab: BrowserTab) -> Text {
+  var parts = tab.texts(css(".desk h2 strong, .mark p")) + [aim_of(tab), spells_of(tab)]
+  if is_flying(tab) { parts.push("flying") }
+  if tab.count(css("dialog, [role=menu]")) > 0 { parts.push("open") }
+  parts.filter(it => not it.is_empty()).join(" | ")
+}
+
+// A way through all the buttons that change the page, with what one press on each leaves.
+const tour: List<(Text, Text)> = [
+  ("Hint, for a star", "5 | Throw 1, for ★★☆ | 45° | 6"),
+  ("Hint, for a star", "5 | Throw 1, for ★☆☆ | 60° | 6"),
+  ("Spring!", "5 | Throw 1, for ★☆☆ | 60° | 6 | flying"),
+  ("Skip", "5 | Passed ★☆☆ | 60° | 6"),
+  ("Encore", "6 | Passed ★☆☆ | 60° | 6"),
+  ("pair pairing hat", "6 | Passed ★☆☆ | 60° | 6 | E pair"),
+  ("Notebook", "6 | Passed ★☆☆ | 60° | 6 | E pair"),
+  ("Aim as for throw 1", "6 | Passed ★☆☆ | 60° | 6"),
+  ("Next paper", "7 | Throw 1, for ★★★ | 45° | 7"),
+  ("Paper 6", "13 | Passed ★★☆ | 45° | 7"),
+  ("Your diploma", "13 | Passed ★★☆ | 45° | 7 | open"),
+  ("Sit for honors", "17 | Throw 1, for ★★★ | 45° | 7"),
+  ("How to play", "17 | Throw 1, for ★★★ | 45° | 7 | open"),
+  ("Back to the hall", "17 | Throw 1, for ★★★ | 45° | 7"),
+]
+
+test "in any window, a double press on any button does just what one press does" {
+  set_time_limit(5m)
+  (width, height, by_finger) = each(
+    (320, 460, true),
+    (375, 667, true),
+    (844, 390, true),
+    (320, 460, false),
+    (800, 700, false),
+    (1280, 800, false),
+  )
+
+  tab = open_window(width, height, by_finger)
+  tab.set_frame_rate(10)
+  tab.store(:local, "transcript", `{"best":[[6,2]]}`)
+  for (button, state) in tour {
+    if button == "pair pairing hat" { tab.click("Hat E") }
+    tab.scroll_by(css("html"), 0.0, -2000.0)
+    tab.hover(button)
+    wait(600ms)
+    if by_finger {
+      press_twice(tab, tab.bounding_box(button), true)
+    } else {
+      tab.double_click(button)
+    }
+
+    expect (button, state_of(tab)) == (button, state)
+  }
+}
+
+test "a double press that makes the page jump aims nowhere, though it drifts a little" {
+  set_time_limit(120s)
+  (by_finger, drift) = each((true, 20.0), (false, 5.0))
+  tab = open_window(375, 667, by_finger)
+  throw_at(tab, 70, 9)
+  tab.click("Notebook")
+  for (x, y) in [(-drift, 0.0), (0.0, drift), (0.0, -drift)] {
+    tab.scroll_by(css("html"), 0.0, 2000.0)
+    wait(1s)
+    place = tab.bounding_box("Aim as for throw 1")
+    press_on(tab, place, by_finger)
+    wait(450ms)
+    press_on(tab, BoundingBox { ..place, x: place.x + x, y: place.y + y }, by_finger)
+    expect aim_of(tab) == "70° | 9" and place.overlaps(tab.bounding_box(css("#stage")))
+  }
+}
+
+test "quick presses all count where the first has changed nothing under the pointer" {
+  set_time_limit(120s)
+  by_finger = each(false, true)
+  tab = open_window(375, 667, by_finger)
+  press_twice(tab, tab.bounding_box("Turn sound on"), by_finger)
+  expect tab.is_visible("Turn sound on")
+
+  // Nor is a press elsewhere held up by one that has.
+  press_on(tab, tab.bounding_box("Hint, for a star"), by_finger)
+  press_on(tab, tab.bounding_box(css("#stage")), by_finger)
+  expect aim_of(tab) == "36° | 9"
+}
