@@ -31,8 +31,11 @@ throws. That includes a swipe over the stage that was meant to scroll, which can
 drag, so scroll from outside the stage. A second finger, on the stage or beside it, calls off the
 drag: the aim goes back, and no finger aims or throws until all have lifted. The stage doesn't zoom.
 
-For half a second after a press in a dialog or a menu, the stage and the sliders take none, so that
-a double click doesn't fall through.
+Where a press moves the page or changes what's under the pointer, the second half of a double press
+does nothing. That's a press within half a second, and within 32 screen pixels for a finger or 8 for
+a mouse. On a button, a mouse's double click is whatever the browser counts as one. A double press
+on "Hint" buys one hint. For half a second after a press in a dialog or a menu, the stage and the
+sliders take none anywhere.
 
 ## The rules
 

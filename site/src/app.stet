@@ -2,6 +2,7 @@ import icons { Icon }
 import widgets/tooltips { Tooltips }
 import ./aiming
 import ./keys
+import ./presses
 import ./sound
 import ./views/controls { Controls }
 import ./views/desk { Desk }
@@ -14,6 +15,7 @@ import ./views/wand { Wand }
 view Page() {
   <div
     class="page dark"
+    on.mount={presses.listen()}
     on.keydown={keys.press(event)}
     on.pointerdown={aiming.cancel_for_second_pointer(event)}
   >

@@ -51,7 +51,7 @@ pub fn letter_of(tab: BrowserTab, hat: Str) -> Text {
 pub fn text_of(tab: BrowserTab, selector: Str) -> Text { tab.texts(css(selector)).join(" | ") }
 
 pub fn aim_of(tab: BrowserTab) -> Text { text_of(tab, ".controls b") }
-pub fn is_flying(tab: BrowserTab) -> Bool { tab.is_disabled("Angle") }
+pub fn is_flying(tab: BrowserTab) -> Bool { tab.is_disabled(css("input[aria-label=Angle]")) }
 
 // What the desk says has been earned, or is on offer.
 pub fn mark_of(tab: BrowserTab) -> Text { text_of(tab, ".mark p") }

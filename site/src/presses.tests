@@ -53,7 +53,7 @@ test "a double tap for the second hint leaves its aim, and a tap half a second l
 
 // The number asked for, the mark, the aim and the spells, and whatever is in the air or open.
 fn state_of(tab: BrowserTab) -> Text {
-  var parts = tab.texts(css(".desk h2 strong, .mark p")) + [aim_of(tab), spells_of(tab)]
+  var parts = tab.texts(css(".desk h2 strong, .mark > p")) + [aim_of(tab), spells_of(tab)]
   if is_flying(tab) { parts.push("flying") }
   if tab.count(css("dialog, [role=menu]")) > 0 { parts.push("open") }
   parts.filter(it => not it.is_empty()).join(" | ")
@@ -73,7 +73,7 @@ const tour: List<(Text, Text)> = [
   ("Paper 6", "13 | Passed ★★☆ | 45° | 7"),
   ("Your diploma", "13 | Passed ★★☆ | 45° | 7 | open"),
   ("Sit for honors", "17 | Throw 1, for ★★★ | 45° | 7"),
-  ("How to play", "17 | Throw 1, for ★★★ | 45° | 7 | open"),
+  (role(:button, "How to play"), "17 | Throw 1, for ★★★ | 45° | 7 | open"),
   ("Back to the hall", "17 | Throw 1, for ★★★ | 45° | 7"),
 ]
 
@@ -92,8 +92,8 @@ test "in any window, a double press on any button does just what one press does"
   tab.set_frame_rate(10)
   tab.store(:local, "transcript", `{"best":[[6,2]]}`)
   for (button, state) in tour {
+    if not tab.is_visible(css("dialog")) { tab.scroll_by(css("html"), 0.0, -2000.0) }
     if button == "pair pairing hat" { tab.click("Hat E") }
-    tab.scroll_by(css("html"), 0.0, -2000.0)
     tab.hover(button)
     wait(600ms)
     if by_finger {

@@ -62,6 +62,9 @@ pub view Desk() {
 }
 
 view Mark() {
+  // Each hint has a button of its own, so a double tap can't go on from one to the next.
+  var hints_asked = 0
+
   <div class="mark">
     if game.sitting.is_passed() {
       <p>"Passed " <StarRow count={game.sitting.stars}/></p>
@@ -72,7 +75,15 @@ view Mark() {
         "Throw {game.sitting.throws.size + 1}, for "
         <StarRow count={game.sitting.stars_on_offer()}/>
       </p>
-      <button class="small" aria-disabled={not game.can_ask_hint} on.click={ask_hint(event)}>
+      <button
+        key={@hints_asked}
+        class="small"
+        aria-disabled={not game.can_ask_hint}
+        on.click={
+          ask_hint(event)
+          @hints_asked += 1
+        }
+      >
         <Icon name={icons.lightbulb}/>
         if game.sitting.stars_on_offer() > 1 { "Hint, for a star" } else { "Hint" }
       </button>
