@@ -1,6 +1,6 @@
 // Steps and questions that the page tests share.
 import json
-import test_tabs { BoundingBox, BrowserTab, css }
+import test_tabs { BoundingBox, BrowserTab, css, open_blank_tab, wait }
 
 pub fn take_aim(tab: BrowserTab, angle: Int, power: Int) {
   tab.type(css("input[aria-label=Angle]"), "{angle}")
@@ -34,6 +34,21 @@ pub fn press_on(tab: BrowserTab, place: BoundingBox, by_finger: Bool) {
     tab.pointer_down()
     tab.pointer_up()
   }
+}
+
+pub fn open_window(width: Int, height: Int, by_finger: Bool) -> BrowserTab {
+  tab = open_blank_tab()
+  tab.store(:local, "muted", "true")
+  if by_finger { tab.add_touch_screen() }
+  tab.resize(width, height)
+  tab.visit("/")
+  tab
+}
+
+pub fn press_twice(tab: BrowserTab, place: BoundingBox, by_finger: Bool) {
+  press_on(tab, place, by_finger)
+  wait(200ms)
+  press_on(tab, place, by_finger)
 }
 
 // The hats that the stage marks as under a spell, as in "E pair, F +1".

@@ -1,22 +1,10 @@
-import test_tabs { BoundingBox, BrowserTab, css, open_blank_tab, role, wait }
-import ./playing { aim_of, cast_on, is_flying, mark_of, press_on, spells_of, text_of, throw_at }
+import test_tabs { BoundingBox, BrowserTab, css, role, wait }
+import ./playing {
+  aim_of, cast_on, is_flying, mark_of, open_window, press_on, press_twice, spells_of, text_of,
+  throw_at,
+}
 
 with test_tabs
-
-fn open_window(width: Int, height: Int, by_finger: Bool) -> BrowserTab {
-  tab = open_blank_tab()
-  tab.store(:local, "muted", "true")
-  if by_finger { tab.add_touch_screen() }
-  tab.resize(width, height)
-  tab.visit("/")
-  tab
-}
-
-fn press_twice(tab: BrowserTab, place: BoundingBox, by_finger: Bool) {
-  press_on(tab, place, by_finger)
-  wait(200ms)
-  press_on(tab, place, by_finger)
-}
 
 test "a double tap on a line of the notebook aims as for that throw, though the page jumps" {
   set_time_limit(120s)
