@@ -1,7 +1,6 @@
 import test_tabs { BoundingBox, BrowserTab, css, open_tab, role, wait }
 import ./playing {
-  aim_of, is_flying, mark_of, notebook_of, open_window, press_on, press_twice, spells_of, text_of,
-  throw_at,
+  aim_of, is_flying, mark_of, open_window, press_on, press_twice, spells_of, text_of, throw_at,
 }
 
 with test_tabs
@@ -53,4 +52,114 @@ test "Space throws after a click on Hint, Skip, the sound, the help or a sign, b
   expect tab.is_focused("Hint")
   tab.press("space")
   expect text_of(tab, ".speech") == "“Oh, very well: 60° at power 6.”" and not is_flying(tab)
+}
+
+fn has_popup(tab: BrowserTab) -> Bool { tab.count(css("dialog, [role=menu]")) > 0 }
+
+// Each arrow moves the aim by one, Space throws, and nothing else on the desk or above it changes.
+fn expect_keys_to_play(tab: BrowserTab) {
+  if is_flying(tab) { tab.press("escape") }
+  (angle, power) = (slider_at(tab, "Angle"), slider_at(tab, "Power"))
+  before = text_of(tab, "header, .paper, .desk h2, .mark")
+  for key in ["up", "left", "space"] { tab.press(key) }
+  expect aim_of(tab) == "{angle + 1}° | {power - 1}" and is_flying(tab) and not has_popup(tab)
+  expect text_of(tab, "header, .paper, .desk h2, .mark") == before
+  for key in ["escape", "down", "right"] { tab.press(key) }
+}
+
+fn slider_at(tab: BrowserTab, name: Str) -> Int {
+  tab.value(css("input[aria-label={name}]")).to_int() else panic("a slider holds a number")
+}
+
+// Paper 6 has been passed, so it has an encore and the diploma, and the honors are listed.
+fn open_with_diploma(by_finger: Bool) -> BrowserTab {
+  tab = open_window(if by_finger { 375 } else { 1280 }, 800, by_finger)
+  tab.store(:local, "transcript", `{"best":[[6,3]]}`)
+  tab
+}
+
+test "after a pointer has pressed any button outside the records, once or twice, the keys play" {
+  set_time_limit(5m)
+  by_finger = each(false, true)
+  (paper, is_in_air, is_double) = each((2, false, true), (6, false, false), (6, true, false))
+  tab = open_with_diploma(by_finger)
+  tab.click("Paper {paper}")
+  for place in tab.bounding_boxes(css("button:not(.records *)")) {
+    for button in ["Paper 1", "Paper {paper}"] { tab.press_in(button, "enter") }
+    if is_in_air { tab.press("space") }
+    tab.focus("Paper 3")
+    wait(501ms)
+    if is_double { press_twice(tab, place, by_finger) } else { press_on(tab, place, by_finger) }
+    if has_popup(tab) { tab.press("escape") }
+    expect_keys_to_play(tab)
+  }
+}
+
+test "if a pointer opens or closes a dialog or a menu, the keys then play" {
+  set_time_limit(5m)
+  by_finger = each(false, true)
+  tab = open_with_diploma(by_finger)
+  tab.click("Paper 6")
+  outside = tab.bounding_box(css("h1"))
+  for (opener, closer) in [
+    (role(:button, "How to play"), css("dialog .primary")),
+    (role(:button, "Your diploma"), role(:button, "Close")),
+    (role(:button, "Hat A"), role(:menuitemradio, "pair pairing hat")),
+  ] {
+    for (opening, closing) in [("pointer", "key"), ("key", "pointer"), ("key", "outside")] {
+      wait(1s)
+      if opening == "key" {
+        tab.press_in(opener, "enter")
+      } else {
+        press_on(tab, tab.bounding_box(opener), by_finger)
+      }
+
+      wait(1s)
+      tab.focus(closer)
+      match closing {
+        "key" => tab.press("enter")
+        "pointer" => press_on(tab, tab.bounding_box(closer), by_finger)
+        else => press_on(tab, BoundingBox { ..outside, x: 2.0, width: 0.0 }, by_finger)
+      }
+
+      expect_keys_to_play(tab)
+    }
+  }
+}
+
+test "a press on Hint that doesn't click it leaves the keys playing too" {
+  tab = open_window(1280, 800, false)
+  if each(true, false) {
+    tab.right_click("Hint, for a star")
+  } else {
+    tab.hover("Hint, for a star")
+    tab.pointer_down()
+    tab.point_at(css("h1"), 5.0, 5.0)
+    tab.pointer_up()
+  }
+
+  expect_keys_to_play(tab)
+  expect mark_of(tab) == "Throw 2, for ★★★"
+}
+
+test "a button that the keyboard reaches keeps Space, even out of a menu that a pointer opened" {
+  tab = open_window(1280, 800, false)
+  tab.click("Hat A")
+  for key in ["tab", "space"] { tab.press(key) }
+  expect tab.is_visible(role(:menu, "A sign for hat B")) and not is_flying(tab)
+  tab.press("escape")
+
+  tab.press_in("How to play", "space")
+  for key in ["escape", "space"] { tab.press(key) }
+  expect tab.is_visible(role(:dialog)) and tab.count(css(".family")) == 0
+}
+
+test "a heading of the notebook keeps the keys after a click" {
+  tab = open_window(1280, 800, false)
+  for angle in [45, 46] { throw_at(tab, angle, 7) }
+  tab.click("Notebook")
+  tab.click(role(:button, "Angle"))
+  expect text_of(tab, "tbody td").starts_with("1 | 45°")
+  for key in ["up", "space"] { tab.press(key) }
+  expect text_of(tab, "tbody td").starts_with("2 | 46°") and not is_flying(tab)
 }
