@@ -17,14 +17,17 @@ It's written in Stet, whose pages are experimental. It has only been tried in Ch
 
 Drag on the stage to aim, and let go. Or use the sliders, or the arrow keys and Space. Dotted lines
 look three flights ahead, and the rest is up to you. Escape calls off a drag, or skips to the count.
-Point at a troupe in the family tree to see the way it came. The keys go on playing after a click or
-a tap on a tab of the records, and someone who reaches the tabs by keyboard moves among them with
-the arrows.
+Point at a troupe in the family tree to see the way it came.
+
+After a mouse or a finger has pressed a button, once or twice, and no dialog or menu is open, the
+arrows and Space play, and Tab goes on from the stage. Space presses a button that was reached by
+keyboard. The records keep the keys for their trees and headings, but hand them back after a click
+or a tap on a tab or on "Aim as for throw". Someone who reaches the tabs by keyboard moves among
+them with the arrows.
 
 To cast a spell, pick a hat's letter in the row under the sliders, and then a sign. A hat under a
-spell has its letter on a gold star. After a mouse or a finger has cast or lifted one, the keys
-play. By keyboard, Tab reaches each hat, Enter, Space or an up or down arrow opens its signs, and
-the focus stays on that hat for the next spell.
+spell has its letter on a gold star. By keyboard, Tab reaches each hat, Enter, Space or an up or
+down arrow opens its signs, and the focus stays on that hat for the next spell.
 
 A click or a tap only aims, if it never moves 8 screen pixels from where it began. Any longer drag
 throws. That includes a swipe over the stage that was meant to scroll, which can't be told from a

@@ -15,7 +15,10 @@ import ./views/wand { Wand }
 view Page() {
   <div
     class="page dark"
-    on.mount={presses.listen()}
+    on.mount={
+      presses.listen()
+      keys.listen()
+    }
     on.keydown={keys.press(event)}
     on.pointerdown={aiming.cancel_for_second_pointer(event)}
   >

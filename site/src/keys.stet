@@ -1,5 +1,6 @@
-// The keyboard's shortcuts.
+// The keyboard's shortcuts, and when they play.
 import browser
+import page
 import widgets/shortcuts { Command }
 import ./aiming
 import ./game
@@ -31,6 +32,30 @@ pub fn press(event: KeyEvent) {
 
 // Makes the keys play again. Window.focus would scroll a phone away from what was pressed.
 pub fn return_to_stage() { document.element("#stage").focus(prevent_scroll: true) }
+
+// The same, but with the stage in view. Focusing doesn't scroll to what has the focus already.
+pub fn show_stage() {
+  Window.focus("stage")
+  Window.scroll_into_view("stage")
+}
+
+const popup = "dialog, [role=menu]"
+
+// A browser leaves the focus on a button that a pointer has pressed, and a dialog or a menu gives
+// it back to the one that opened it. Space would then press that button.
+action play_after_press() {
+  restart if running
+
+  await next_draw()
+  while page.exists(popup) { await Window.wait_for_match(popup) }
+  if page.exists("button:focus") and not page.exists(".records :focus") { return_to_stage() }
+}
+
+pub fn listen() {
+  // A press needn't end in a click. One that a screen reader makes has a count of 0.
+  window.on_mouseup(event => if event.detail > 0 { play_after_press() }, capture: true)
+  window.on_contextmenu(_ => play_after_press(), capture: true)
+}
 
 // This is for an element that holds buttons, which Space has to press as usual.
 pub fn keep_space(event: KeyEvent) {

@@ -84,7 +84,10 @@ test "after a pointer has pressed any button outside the records, once or twice,
   (paper, is_in_air, is_double) = each((2, false, true), (6, false, false), (6, true, false))
   tab = open_with_diploma(by_finger)
   tab.click("Paper {paper}")
-  for place in tab.bounding_boxes(css("button:not(.records *)")) {
+
+  // The papers' buttons are all alike, and so are the hats', so the first and the last will do.
+  alike = ":is(nav, .hats) > :not(:first-child, :last-child)"
+  for place in tab.bounding_boxes(css("button:not(.records *, {alike})")) {
     for button in ["Paper 1", "Paper {paper}"] { tab.press_in(button, "enter") }
     if is_in_air { tab.press("space") }
     tab.focus("Paper 3")
@@ -142,16 +145,39 @@ test "a press on Hint that doesn't click it leaves the keys playing too" {
   expect mark_of(tab) == "Throw 2, for ★★★"
 }
 
-test "a button that the keyboard reaches keeps Space, even out of a menu that a pointer opened" {
+test "a button that the keyboard reaches keeps Space, also when its menu or dialog has closed" {
   tab = open_window(1280, 800, false)
   tab.click("Hat A")
-  for key in ["tab", "space"] { tab.press(key) }
+  tab.press("escape")
+  tab.press_in("Hat B", "space")
+  for key in ["escape", "space"] { tab.press(key) }
   expect tab.is_visible(role(:menu, "A sign for hat B")) and not is_flying(tab)
   tab.press("escape")
 
   tab.press_in("How to play", "space")
   for key in ["escape", "space"] { tab.press(key) }
   expect tab.is_visible(role(:dialog)) and tab.count(css(".family")) == 0
+}
+
+test "a press that opens a paper or buys a hint scrolls a short window down to the stage" {
+  set_time_limit(120s)
+  tab = open_window(375, 400, true)
+  tab.store(:local, "transcript", `{"best":[[6,3]]}`)
+  for (opener, button) in [
+    ("", role(:button, "Hint, for a star")),
+    ("", role(:button, "Paper 6")),
+    ("Your diploma", role(:button, "Sit for honors")),
+    ("Honors", role(:menuitemradio)),
+  ] {
+    tab.scroll_by(css("html"), 0.0, -2000.0)
+    expect tab.bounding_box(css("#stage")).y.round() == 268.0
+    if opener != "" { tab.tap(opener) }
+    wait(1s)
+    tab.tap(button)
+    wait(1s)
+    stage = tab.bounding_box(css("#stage"))
+    expect (stage.y + stage.height).round() == 400.0
+  }
 }
 
 test "a heading of the notebook keeps the keys after a click" {

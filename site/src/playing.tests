@@ -41,6 +41,7 @@ pub fn open_window(width: Int, height: Int, by_finger: Bool) -> BrowserTab {
   tab.store(:local, "muted", "true")
   if by_finger { tab.add_touch_screen() }
   tab.resize(width, height)
+  tab.set_frame_rate(10)
   tab.visit("/")
   tab
 }

@@ -77,7 +77,6 @@ test "in any window, a double press on any button does just what one press does"
   )
 
   tab = open_window(width, height, by_finger)
-  tab.set_frame_rate(10)
   tab.store(:local, "transcript", `{"best":[[6,2]]}`)
   for (button, state) in tour {
     if not tab.is_visible(css("dialog")) { tab.scroll_by(css("html"), 0.0, -2000.0) }

@@ -40,7 +40,7 @@ fn ask_hint(event: PointerEvent) {
   game.ask_hint()
 
   // Otherwise Space would buy a second hint, when it was meant to spring.
-  Window.focus("stage")
+  keys.show_stage()
 }
 
 fn take_encore() {

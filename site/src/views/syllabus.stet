@@ -2,6 +2,7 @@
 import icons { Icon }
 import widgets/menus
 import ../game
+import ../keys
 import ../rules/papers { course }
 import ./stars { StarRow }
 
@@ -10,7 +11,7 @@ live next_honors = game.transcript.first_unpassed(from: course.size + 1)
 // The focus goes to the stage, so that the keys are ready to play.
 pub fn sit(number: Int) {
   game.open_paper(number)
-  Window.focus("stage")
+  keys.show_stage()
 }
 
 pub fn sit_for_honors() { sit(@next_honors) }

@@ -1,21 +1,10 @@
 // The controls for spells: a menu of signs for each hat, in the order of their letters.
 import icons { Icon }
-import widgets/menus { PickedWith }
+import widgets/menus
 import ../game
 import ../keys
 import ../rules/hats { Rule }
 import ../rules/letters { in_letter_order }
-
-// After a pointer, the keys should play. A keyboard stays here, for the second spell.
-fn cast(hat: Size, rule: Rule, picked_with: PickedWith) {
-  game.cast(hat, rule)
-  if picked_with == :pointer { keys.return_to_stage() }
-}
-
-fn lift_all(event: PointerEvent) {
-  game.lift_spells()
-  if event.click_count > 0 { keys.return_to_stage() }
-}
 
 pub view Wand() {
   <section class="spells" aria-label="Spells" on.keydown={keys.keep_all_but_escape(event)}>
@@ -34,7 +23,7 @@ pub view Wand() {
       class="small lift"
       aria-label="Lift all spells"
       aria-disabled={game.phase == :flying or game.spells.is_empty()}
-      on.click={lift_all(event)}
+      on.click={game.lift_spells()}
     >
       "Lift all"
     </button>
@@ -60,7 +49,7 @@ view SignMenu(hat: Size) {
       if @is_under_spell { <i class="spell-mark"><Icon name={icons.sparkle}/></i> }
     }
     for rule in Rule.all {
-      <menus.RadioItem checked={rule == @shown} on.click={cast(hat, rule, value)}>
+      <menus.RadioItem checked={rule == @shown} on.click={game.cast(hat, rule)}>
         <b class="chip-sign rule-{rule.name}">{rule.sign}</b>
         " {rule.title}"
         if rule == game.exam.hall[hat].rule { <small>" (its own)"</small> }
