@@ -1,6 +1,7 @@
-import test_tabs { css, open_tab, role, wait }
+import test_tabs { BoundingBox, BrowserTab, css, open_tab, role, wait }
 import ./playing {
-  cast_on, is_within, letter_of, notebook_of, take_aim, text_of, throw_at, window_of,
+  cast_on, is_flying, is_within, letter_of, notebook_of, open_window, take_aim, text_of, throw_at,
+  window_of,
 }
 import ./rules/aim { Aim }
 import ./rules/cascade { throw }
@@ -316,6 +317,28 @@ test "at 320 pixels wide, a sum fits though it has every term, and large ones" {
   for term in tab.bounding_boxes(css(".sum > span")) {
     expect is_within(term, tab.bounding_box(css(".sum")))
   }
+}
+
+fn expect_controls_to_fit(tab: BrowserTab, screen: BoundingBox) {
+  expect not tab.overflows_horizontally(css("html, .desk, .mark, .mark > *"))
+  for control in tab.bounding_boxes(css("button, input")) {
+    expect 0.0 <= control.x and control.x + control.width <= screen.width
+  }
+}
+
+test "in a small or a zoomed window, every control is within its width, before and after a pass" {
+  set_time_limit(120s)
+  (width, height) = each((480, 320), (533, 320), (568, 320), (427, 240), (320, 240))
+  tab = open_window(width, height, each(false, true))
+  screen = window_of(tab, width, height)
+  tab.click("Paper 6")
+  expect_controls_to_fit(tab, screen)
+  throw_at(tab, 32, 7)
+  expect_controls_to_fit(tab, screen)
+
+  for button in ["Your diploma", "Close"] { tab.click(button) }
+  tab.press("space")
+  expect is_flying(tab)
 }
 
 test "random play never breaks the page" {
