@@ -341,6 +341,37 @@ test "in a small or a zoomed window, every control is within its width, before a
   expect is_flying(tab)
 }
 
+// These are on both sides of each size at which the layout changes, and between them.
+const widths = [320, 360, 427, 480, 544, 545, 567, 568, 600, 667, 736, 737, 844, 896, 897, 1280]
+const heights = [240, 320, 480, 481, 800]
+
+test "any window from 320 by 240 fits the controls, and has the desk as large as on a phone" {
+  set_time_limit(5m)
+  tab = open_window(320, 640, each(false, true))
+  tab.store(:local, "transcript", `{"best":[[6,3]]}`)
+  tab.click("Paper 6")
+  tab.click("Encore")
+  throw_at(tab, 68, 5)
+
+  // The examiner's words are in proportion to the first of these, which was 198.9 on such a phone.
+  parts = css(".question, .speech, .placard, .mark button")
+  on_phone = tab.bounding_boxes(parts)
+  expect tab.bounding_box(css(".question")).width >= 198.9
+  for width in widths {
+    for height in heights {
+      screen = window_of(tab, width, height)
+      expect_controls_to_fit(tab, screen)
+      for at, part in tab.bounding_boxes(parts) {
+        expect (width, height, part.width >= on_phone[at].width) == (width, height, true)
+      }
+
+      // A swipe on the stage throws, so there has to be somewhere else to scroll from.
+      expect tab.bounding_box(css("#stage")).height <= screen.height - 24.0
+      expect not tab.bounding_box(css(".placard")).overlaps(tab.bounding_box(css(".question")))
+    }
+  }
+}
+
 test "random play never breaks the page" {
   set_time_limit(120s)
   open_tab("/").run_random_steps(80)
