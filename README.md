@@ -40,6 +40,10 @@ a mouse. On a button, a mouse's double click is whatever the browser counts as o
 on "Hint" buys one hint. For half a second after a press in a dialog or a menu, the stage and the
 sliders take none anywhere.
 
+Any window of at least 320 by 240 has all the controls within its width, and the examiner's words
+and buttons at least as large as on an upright phone 320 wide. A window up to 480 high has the desk
+and the controls beside the stage if it's at least 568 wide, and otherwise above and below it.
+
 ## The rules
 
 - Rabbits that fly together are a *troupe*. A hat draws in any troupe whose middle comes into its

@@ -29,10 +29,13 @@ main {
   header, main { max-width: var(--stage-width); }
   h1 { font-size: 1.4rem; line-height: 3rem; }
   main { grid-template: "desk" "play" "records" / minmax(0, 1fr); }
+
+  /* A swipe on the stage throws, so it mustn't fill a short window and leave nowhere to scroll from. */
+  main :global(.proscenium) { justify-self: center; width: min(100%, (100dvh - 2.5rem) * 840 / 680); }
 }
 
-/* On a phone that's on its side, the stage takes the height, and the controls go beside it. */
-@media (max-height: 30rem) and (orientation: landscape) {
+/* On a phone that's on its side, the stage takes the height, and the controls go beside it if they fit. */
+@media (max-height: 30rem) and (min-width: 35.5rem) {
   .page { --stage-width: min((100dvh - 3.75rem) * 840 / 680, 52vw); padding-inline: 0.6rem; }
   header, main { max-width: calc(var(--stage-width) + 28rem); }
   header { flex-wrap: nowrap; gap: 0.5rem; min-height: 3.25rem; }
@@ -44,7 +47,7 @@ main {
       "stage controls" auto
       "stage wand" auto
       "records records" calc(100dvh - 1.5rem)
-      / var(--stage-width) minmax(0, 1fr);
+      / minmax(0, var(--stage-width)) minmax(16.85rem, 1fr);
     gap: 0.35rem 0.75rem;
   }
 
@@ -55,4 +58,11 @@ main {
   main :global(.controls button) { height: 2.5rem; }
   main :global(.spells) { grid-area: wand; }
   main :global(.records) { height: auto; min-height: 0; }
+}
+
+/* The narrowest of those give up their margins, so that the stage and the desk needn't shrink. */
+@media (max-height: 30rem) and (35.5rem <= width < 41.5rem) {
+  .page { padding-inline: 0.4rem; }
+  main { column-gap: 0.5rem; }
+  main :global(.desk) { gap: 0.3rem; padding-inline: 0.35rem; }
 }

@@ -3,7 +3,8 @@
   position: relative;
   grid-area: desk;
   display: grid;
-  grid-template-columns: minmax(0, 21%) minmax(0, 1fr);
+  /* The words are sized by their column, so the owl gives way before they get too small. */
+  grid-template-columns: minmax(0, 21%) minmax(199px, 1fr);
   align-items: center;
   gap: 0.9rem;
   padding: 0.75rem 0.9rem;
@@ -28,7 +29,7 @@ strong { color: var(--gold); font-size: 1.6em; }
   border-radius: 4px;
   background: var(--cream);
   color: #8f1b33;
-  font: italic 700 min(0.9rem, 4.6cqw) var(--font-heading);
+  font: italic 700 clamp(0.78rem, 4.6cqw, 0.9rem) var(--font-heading);
   white-space: nowrap;
 }
 

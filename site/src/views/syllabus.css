@@ -1,10 +1,12 @@
-nav { display: flex; gap: 0.3rem; }
+nav { display: flex; gap: 0.3rem; min-width: 0; }
 
 .paper-button {
   display: grid;
+  flex-shrink: 1;
   place-content: center;
   gap: 0;
   width: 3rem;
+  min-width: 0;
   height: 2.75rem;
   border: 1px solid var(--edge);
   border-radius: 8px;
@@ -20,7 +22,7 @@ b { font: 700 1.2rem / 1.1 var(--font-heading); }
 .title { flex: 1; white-space: nowrap; }
 
 /* A phone that's on its side has no height to spare for a second row. */
-@media (max-width: 46rem) and ((height > 30rem) or (orientation: portrait)) {
+@media (max-width: 46rem) and ((height > 30rem) or (width < 35.5rem)) {
   nav { order: 1; width: 100%; margin-bottom: 0.6rem; }
   .paper-button { flex: 1; width: auto; }
 }
