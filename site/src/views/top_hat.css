@@ -25,6 +25,10 @@
   .plaque { scale: 1.5; }
 }
 
+@container (width < 18rem) {
+  .plaque { scale: 1.6; }
+}
+
 .busy .halo { fill-opacity: 0.4; }
 .busy .body { animation: gulp 0.36s ease-in-out infinite; }
 
