@@ -2,6 +2,18 @@
 """Checks in Chromium that the buttons of the built page can be read. A page test can't see colors."""
 import functools, http.server, json, os, shutil, subprocess, sys, tempfile, threading
 
+LEAST_CONTRAST = 4.5  # WCAG's, for text.
+
+# The buttons to press, to reach each of the others.
+SCREENS = [
+    ["Spring!"],
+    ["Spring!", "Skip", "Notebook"],
+    ["Spring!", "Skip", "Hat A"],
+    ["How to play"],
+    ["Paper 6", "Honors"],
+    ["Paper 6", "Your diploma"],
+]
+
 # This runs in the page, and gives each button's name, contrast and size of type.
 MEASURE = """(async () => {
   const pause = () => new Promise(done => setTimeout(done, 100))
@@ -91,6 +103,13 @@ def faults(browser, address):
     (contrast, size), (model, _) = diploma["Close"], diploma["Sit for honors"]
     if contrast < model or size < 14:
         yield f"Close has a contrast of {contrast:.1f} at {size:.0f}px, and Sit for honors has {model:.1f}"
+
+    for scheme in ["light", "dark"]:
+        browser.call("Emulation.setEmulatedMedia", features=[{"name": "prefers-color-scheme", "value": scheme}])
+        for steps in SCREENS:
+            for name, contrast, _ in browser.buttons_after(address, steps):
+                if contrast < LEAST_CONTRAST:
+                    yield f"{name} has a contrast of {contrast:.1f} after {steps}, on a {scheme} device"
 
 
 def main():
