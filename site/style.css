@@ -15,6 +15,9 @@
 body { background: var(--night); color: var(--cream); }
 h2, h3 { font-family: var(--font-heading); }
 
+/* Whatever is on parchment has dark ink, so its buttons mustn't inherit the page's dark purple. */
+.light { --secondary: #e3d0a7; }
+
 /* A family tree is narrowest at the top, so that's where these hide nothing. */
 .records .zoomable-buttons { inset: 0.5rem 0.5rem auto auto; }
 .records .zoomable-buttons button { background: #ecdcb9; }

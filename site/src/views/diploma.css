@@ -29,4 +29,4 @@ svg { width: 100%; }
 }
 
 .seal b { font: 700 2.1rem / 1 var(--font-heading); }
-.choices { display: flex; justify-content: center; gap: 0.6rem; }
+.choices { display: flex; justify-content: center; gap: 0.6rem; font-size: 0.9rem; }

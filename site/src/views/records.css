@@ -4,7 +4,6 @@
   --border: #d9c59c;
   --muted: #ecdcb9;
   --accent: #ecdcb9;
-  --secondary: #e3d0a7;
   grid-area: records;
   contain: size;
   display: flex;
