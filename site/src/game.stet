@@ -1,4 +1,5 @@
 // The state of the game, and all that the player can do to it.
+import json
 import storage
 import ./rules/aim { Aim }
 import ./rules/cascade { Cascade, throw }
@@ -24,13 +25,18 @@ live old_marks = storage.slot("transcript", OldMarks {})
 live old_sittings = storage.slot("sittings", Transcript())
 live saved = storage.slot("notebooks", Transcript())
 
-// A slot whose save has failed stops following other tabs. So `saved` only reads, this only writes,
-// and what couldn't be written waits in `backlog`.
-live saver = storage.slot("notebooks", Transcript())
+// While its save has failed, a slot shows what it couldn't save, and stops following other tabs. So
+// the stored text is read instead, and this tab's own throws and hints wait in `backlog`.
+live saved_text = storage.slot<Text>("notebooks", "", from_text: text => some("{text}"))
 var backlog = Backlog()
 
 live in_storage = {
-  var all = @saved.value
+  var all = if @saved.has_failed {
+    json.try_decode<Transcript>(@saved_text.value) else Transcript()
+  } else {
+    @saved.value
+  }
+
   all.inherit(@old_sittings.value)
   all.credit(@old_marks.value)
   all
@@ -45,12 +51,11 @@ live on_record = {
 // Makes a change to the newest record, and saves it with all that was held back.
 fn save<R>(change: fn(edit Transcript) -> R) -> R {
   @saved.read_again()
-  @saver.read_again()
+  @saved_text.read_again()
   var all = copy @on_record
   outcome = change(edit all)
-  @saver.set(all)
-  @saved.read_again()
-  @backlog = if @saver.has_failed { all.since(@in_storage) } else { Backlog() }
+  @saved.set(all)
+  @backlog = if @saved.has_failed { all.since(@in_storage) } else { Backlog() }
   outcome
 }
 
@@ -101,7 +106,7 @@ live last_tick = @cascade.map(thrown => final_tick(thrown)) else 0
 // The rules are proved one at a time. These say that they're all given the same throw. One that's
 // held back stays last in the notebook, while other tabs save theirs.
 tested claim if @phase == :review {
-  @sitting.throws.get((if @saver.has_failed { @sitting.throws.size } else { @throw_number }) - 1)
+  @sitting.throws.get((if @saved.has_failed { @sitting.throws.size } else { @throw_number }) - 1)
     == Attempt { aim: @aim, spells: @spells, total: @scene.in_basket }
 }
 

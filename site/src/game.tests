@@ -178,6 +178,21 @@ test "while storage is full the sitting goes on, and it's all saved once there's
   expect mark_of(tab) == "Passed ★★☆" and notebook_of(tab).size == 3
 }
 
+test "a tab that holds a pass back saves over no throws that it hasn't heard of" {
+  set_time_limit(120s)
+  (first, elsewhere) = (open_tab("/"), open_tab("/", browser: "elsewhere"))
+  for _ in 0..3 { throw_at(elsewhere, 46, 7) }
+  first.set_storage_full(true)
+  throw_at(first, 60, 6)
+  first.set_storage_full(false)
+  first.store(:local, "notebooks", elsewhere.stored(:local, "notebooks"), is_heard: false)
+  throw_at(first, 45, 7)
+  first.reload()
+  first.click("Paper 1")
+  expect mark_of(first) == "Passed ★★★"
+  expect notebook_of(first) == ["1 46° 7 9", "2 46° 7 9", "3 46° 7 9", "4 60° 6 5", "5 45° 7 6"]
+}
+
 test "a pass that was held back is saved with the next throw, though another tab has saved since" {
   set_time_limit(120s)
   (first, second) = (open_tab("/"), open_tab("/"))
