@@ -70,6 +70,6 @@ pub fn listen() {
   window.on_click(event => drop_if_stray(event), capture: true)
   window.on_dblclick(event => drop_if_stray(event), capture: true)
 
-  // This is what moves a slider under a finger.
-  window.on_touchstart(event => if @is_dropping { event.stop_propagation() }, capture: true)
+  // A finger would still move a slider.
+  window.on_touchstart(event => if @is_dropping { event.prevent_default() }, passive: false)
 }

@@ -110,6 +110,26 @@ test "a double press that makes the page jump aims nowhere, though it drifts a l
   }
 }
 
+test "a slider that comes under the pointer isn't moved by the second half of a double press" {
+  set_time_limit(120s)
+  by_finger = each(false, true)
+  tab = open_window(375, 667, by_finger)
+  throw_at(tab, 70, 9)
+  tab.click("Notebook")
+  tab.scroll_by(css("html"), 0.0, 2000.0)
+  wait(1s)
+  place = tab.bounding_box("Aim as for throw 1")
+  press_on(tab, place, by_finger)
+  slider = tab.bounding_box(css("input[aria-label=Power]"))
+  tab.scroll_by(css("html"), 0.0, slider.y + slider.height / 2.0 - place.y - place.height / 2.0)
+  press_on(tab, place, by_finger)
+  expect aim_of(tab) == "70° | 9"
+
+  wait(501ms)
+  press_on(tab, place, by_finger)
+  expect aim_of(tab).starts_with("70° | 1")
+}
+
 test "quick presses all count where the first has changed nothing under the pointer" {
   set_time_limit(120s)
   by_finger = each(false, true)
