@@ -10,7 +10,7 @@ It's written in Stet, whose pages are experimental. It has only been tried in Ch
 
     stet run --watch                 # serves the page, and needs Node 22.15 or later
     stet prove --thorough            # proves the claims
-    stet test --thorough --scripts   # runs the tests, some of which need Chromium
+    stet test --thorough --scripts   # runs the tests, some of which need Chromium and Python
     stet release                     # writes the site to site/dist
 
 ## Playing
@@ -209,8 +209,10 @@ Encores (encores):
 - **Drawing.** No claim says what a view draws. Page tests read back the basket, the verdict, the
   tree's troupes and each hat's dots after a throw on every paper. Others cover the hats' signs,
   letters, spells and halos, the animation, the forecast, the tree in words, the notebook and its
-  headings, the controls, saving, and the fit on phones from 320 pixels wide, upright or on their
-  sides.
+  headings, the controls, saving, and the fit of 80 windows from 320 by 240 up.
+- **Presses and keys.** That a double press does just what one does is tested on the buttons that
+  change the page, in five sizes of window. That the keys then play is tested on each kind of button
+  outside the records, and that several fingers throw nothing on drawn gestures. Touch is emulated.
 - **The tree's layout.** Its columns, and the line from a waiting rabbit to the troupe that fetched
   it.
 - **The halls.** The course asks for 5, 7, 8, 3, 24 and 13, each with at least 30 passing aims, and
@@ -218,14 +220,15 @@ Encores (encores):
 - **Progress.** When the diploma is earned, which honors problems are listed, and which paper the
   page opens at.
 
-Nothing checks the colors, or how the sounds sound.
+test/contrast.py checks that each button's words stand out from its color. Nothing checks the other
+colors, or how the sounds sound.
 
 ## The code
 
 site/src/rules has the rules, with no vars or views. A throw is worked out in full by
 `cascade.throw` and then played back, so the frame rate can't change the count. game.stet has the
-state, aiming.stet and keys.stet have the input, and site/src/views draws it all. The longer
-proofs' lemmas are in site/src/rules/proofs.
+state, aiming.stet, keys.stet and presses.stet have the input, and site/src/views draws it all. The
+longer proofs' lemmas are in site/src/rules/proofs.
 
 The page uses Stet's look, icons, dialog, menus, tabs, tooltips, shortcuts, data_table, tree_view
 and zoomable. The pictured family tree is drawn by hand, since tree_view can't join two branches at

@@ -1,5 +1,7 @@
 # Reviews
 
+Each says what was so at its commit. Bugs 1 to 4 have been fixed since, and so has the pinch.
+
 ## 2027-01-08, at 24d7ed2
 
 Two bugs, both seen in the built page in Chromium. No wrong count, verdict or encore number was
