@@ -1,6 +1,9 @@
 import random
 import test_tabs { BrowserTab, css, open_tab, wait }
-import ./playing { aim_of, is_flying, mark_of, notebook_of, press_on, take_aim, text_of, throw_at }
+import ./playing {
+  aim_of, basket_of, has_popup, is_flying, mark_of, notebook_of, press_on, take_aim, text_of,
+  throw_at,
+}
 
 with test_tabs
 
@@ -24,7 +27,7 @@ test "a drag aims, and letting go throws" {
   tab.pointer_down()
   tab.press("escape")
   tab.pointer_up()
-  expect aim_of(tab) == "60° | 6" and text_of(tab, ".basket .count") == "5 of 5"
+  expect aim_of(tab) == "60° | 6" and basket_of(tab) == "5 of 5"
 }
 
 test "a click or a tap only aims, and Space then throws" {
@@ -42,7 +45,7 @@ test "a click or a tap only aims, and Space then throws" {
   expect mark_of(tab) == "Throw 1, for ★★★"
   tab.press("space")
   tab.click("Skip")
-  expect text_of(tab, ".basket .count") == "5 of 5" and mark_of(tab) == "Passed ★★★"
+  expect basket_of(tab) == "5 of 5" and mark_of(tab) == "Passed ★★★"
 }
 
 // Each path is in screen pixels from where the press began.
@@ -202,7 +205,7 @@ test "a double press that closes the help stays off the spells under it" {
     tab.double_click("Back to the hall")
   }
 
-  expect tab.count(css("dialog, [role=menu]")) == 0
+  expect not has_popup(tab)
   wait(600ms)
   press_on(tab, place, by_finger)
   expect tab.count(css("[role=menu]")) == 1

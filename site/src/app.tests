@@ -1,7 +1,7 @@
 import test_tabs { BoundingBox, BrowserTab, css, open_tab, role, wait }
 import ./playing {
-  cast_on, is_flying, is_within, letter_of, notebook_of, open_window, take_aim, text_of, throw_at,
-  window_of,
+  aim_of, basket_of, cast_on, is_flying, is_within, letter_of, mark_of, notebook_of, open_window,
+  take_aim, text_of, throw_at, window_of,
 }
 import ./rules/aim { Aim }
 import ./rules/cascade { throw }
@@ -43,16 +43,16 @@ test "a throw plays out, fills the basket and uses up the hats that it went thro
   tab = open_tab("/")
   tab.click("Spring!")
   wait(200ms)
-  expect tab.count(css(".troupe .rabbit")) == 1 and text_of(tab, ".basket .count") == "0 of 5"
+  expect tab.count(css(".troupe .rabbit")) == 1 and basket_of(tab) == "0 of 5"
   wait(400ms)
   expect text_of(tab, ".caption") == "1 → 2"
   wait(900ms)
   expect text_of(tab, ".caption") == "2 → 4"
   expect text_of(tab, ".troupe text") == "2 | 2" and tab.count(css(".troupe .rabbit")) == 4
   wait(5s)
-  expect text_of(tab, ".basket .count") == "6 of 5" and tab.count(css(".basket .rabbit")) == 6
+  expect basket_of(tab) == "6 of 5" and tab.count(css(".basket .rabbit")) == 6
   expect tab.count(css(".hat.spent")) == 3 and tab.count(css(".pip.lit")) == 2
-  expect tab.is_enabled("Angle")
+  expect not is_flying(tab)
 }
 
 test "on every paper, the basket, the verdict, the tree and each hat's dots tell of the same throw" {
@@ -69,10 +69,10 @@ test "on every paper, the basket, the verdict, the tree and each hat's dots tell
     tab.click("Spring!")
     if is_skipped { tab.click("Skip") } else { wait(60s) }
 
-    expect text_of(tab, ".basket .count") == "{cascade.total} of {paper.wish}"
+    expect basket_of(tab) == "{cascade.total} of {paper.wish}"
     expect tab.count(css(".basket .rabbit")) == cascade.total
     expect text_of(tab, ".speech").starts_with("“{cascade.total} rabbit")
-    expect text_of(tab, ".mark p").starts_with("Passed") == (cascade.total == paper.wish)
+    expect mark_of(tab).starts_with("Passed") == (cascade.total == paper.wish)
     expect tab.texts(css(".family .size")) == cascade.flights.map(it => "{it.troupe.rabbits}")
     for at, hat in hall {
       drawn = ".hat[transform='translate({hat.center.x} {hat.center.y})']"
@@ -90,9 +90,9 @@ test "on every paper, the basket, the verdict, the tree and each hat's dots tell
 test "aiming again empties the basket and restores the hats" {
   tab = open_tab("/")
   throw_at(tab, 45, 7)
-  expect text_of(tab, ".basket .count") == "6 of 5"
+  expect basket_of(tab) == "6 of 5"
   tab.type("Angle", "46")
-  expect text_of(tab, ".basket .count") == "0 of 5" and tab.count(css(".pip.lit")) == 6
+  expect basket_of(tab) == "0 of 5" and tab.count(css(".pip.lit")) == 6
 }
 
 test "a slow screen gets the same count" {
@@ -100,7 +100,7 @@ test "a slow screen gets the same count" {
   tab.set_frame_rate(4)
   tab.click("Spring!")
   wait(20s)
-  expect text_of(tab, ".basket .count") == "6 of 5"
+  expect basket_of(tab) == "6 of 5"
 }
 
 test "the examiner refuses a near miss, and passes the exact number" {
@@ -108,29 +108,29 @@ test "the examiner refuses a near miss, and passes the exact number" {
   expect text_of(tab, ".desk h2") == "Exactly 5 rabbits, please."
   for _ in 0..3 { throw_at(tab, 45, 7) }
   expect text_of(tab, ".speech") == "“6 rabbits. One too many, and no, you may not hide it.”"
-  expect text_of(tab, ".mark p") == "Throw 4, for ★★☆" and tab.count(css(".banner")) == 0
+  expect mark_of(tab) == "Throw 4, for ★★☆" and tab.count(css(".banner")) == 0
   throw_at(tab, 60, 6)
   expect text_of(tab, ".speech") == "“5 rabbits, to the whisker. You pass!”"
-  expect text_of(tab, ".mark p") == "Passed ★★☆" and text_of(tab, ".banner") == "Exactly five!"
+  expect mark_of(tab) == "Passed ★★☆" and text_of(tab, ".banner") == "Exactly five!"
 }
 
 test "springing twice or skipping twice is still one throw" {
   tab = open_tab("/")
   for key in ["space", "space", "escape", "escape"] { tab.press(key) }
   wait(10s)
-  expect text_of(tab, ".mark p") == "Throw 2, for ★★★"
+  expect mark_of(tab) == "Throw 2, for ★★★"
 }
 
 test "the hints set the power and then the angle, for a star each" {
   tab = open_tab("/")
   tab.click("Hint, for a star")
-  expect text_of(tab, ".controls b") == "45° | 6" and text_of(tab, ".mark p") == "Throw 1, for ★★☆"
+  expect aim_of(tab) == "45° | 6" and mark_of(tab) == "Throw 1, for ★★☆"
   expect text_of(tab, ".speech") == "“Between ourselves, I should use power 6.”"
   tab.click("Hint, for a star")
   expect text_of(tab, ".speech") == "“Oh, very well: 60° at power 6.”"
   tab.press("space")
   tab.click("Skip")
-  expect text_of(tab, ".mark p") == "Passed ★☆☆"
+  expect mark_of(tab) == "Passed ★☆☆"
 }
 
 test "the help explains every hat, and keys don't play the game behind it" {
@@ -152,7 +152,7 @@ test "the help explains every hat, and keys don't play the game behind it" {
 
   for key in ["up", "space", "escape"] { tab.press(key) }
   expect tab.count(css("dialog")) == 0
-  expect text_of(tab, ".controls b") == "45° | 7" and tab.count(css(".family")) == 0
+  expect aim_of(tab) == "45° | 7" and tab.count(css(".family")) == 0
 }
 
 test "the sound stays off after a reload" {
@@ -165,7 +165,7 @@ test "the sound stays off after a reload" {
 test "a double click buys one hint" {
   tab = open_tab("/")
   tab.double_click("Hint, for a star")
-  expect text_of(tab, ".mark p") == "Throw 1, for ★★☆"
+  expect mark_of(tab) == "Throw 1, for ★★☆"
 }
 
 test "on a phone nothing is cut off, and the stage stays put whatever the examiner says" {
@@ -267,7 +267,7 @@ test "on a phone, a throw with two spells is cast, counted and written down, all
   tab.click("Paper 5")
   for letter in ["F", "H"] { cast_on(tab, letter, "×2") }
   throw_at(tab, 57, 3)
-  expect text_of(tab, ".basket .count") == "51 of 24" and tab.count(css(".basket .rabbit")) == 51
+  expect basket_of(tab) == "51 of 24" and tab.count(css(".basket .rabbit")) == 51
   expect text_of(tab, ".sum").ends_with("= 51 in the basket")
   expect not tab.overflows_horizontally(css("html, .sum"))
   if width == 844 {

@@ -1,8 +1,8 @@
 import random
 import test_tabs { BrowserTab, css, open_blank_tab, open_tab, role, wait }
 import ./playing {
-  cast_on, mark_of, marks_of, notebook_of, save_as_before_spells, spells_of, take_aim, text_of,
-  throw_at,
+  aim_of, basket_of, cast_on, is_flying, mark_of, marks_of, notebook_of, number_asked,
+  save_as_before_spells, spells_of, starred, take_aim, text_of, throw_at, throw_by_keys,
 }
 import ./rules/hall { Hat }
 import ./rules/hanging { hang_hats }
@@ -15,10 +15,10 @@ test "hints still cost their stars after leaving, and the first pass fixes the m
   tab.click("Paper 2")
   tab.click("Paper 1")
   expect text_of(tab, ".speech") == "“Oh, very well: 60° at power 6.”"
-  expect text_of(tab, ".controls b") == "45° | 7"
+  expect aim_of(tab) == "45° | 7"
   expect mark_of(tab) == "Throw 1, for ★☆☆" and tab.is_disabled("Hint")
   throw_at(tab, 60, 6)
-  expect text_of(tab, ".basket .count") == "5 of 5" and mark_of(tab) == "Passed ★☆☆"
+  expect basket_of(tab) == "5 of 5" and mark_of(tab) == "Passed ★☆☆"
 
   tab.reload()
   tab.click("Paper 1")
@@ -37,7 +37,7 @@ test "a paper's throws outlast a reload, in their order, and still count" {
   expect notebook_of(tab) == ["1 45° 7 8", "2 50° 7 6", "3 55° 7 3"]
   expect mark_of(tab) == "Throw 4, for ★★☆"
   throw_at(tab, 75, 6)
-  expect text_of(tab, ".basket .count") == "7 of 7" and mark_of(tab) == "Passed ★★☆"
+  expect basket_of(tab) == "7 of 7" and mark_of(tab) == "Passed ★★☆"
   tab.click("Paper 1")
   expect notebook_of(tab).is_empty() and tab.is_visible("You haven't thrown a rabbit yet.")
 }
@@ -104,8 +104,8 @@ test "a throw is saved with its spells as it's sprung, and aiming as for it puts
   tab.click("Skip")
   tab.click("Aim as for throw 1")
   expect spells_of(tab) == "B pair"
-  for key in ["space", "escape"] { tab.press(key) }
-  expect text_of(tab, ".basket .count") == "4 of 5"
+  throw_by_keys(tab)
+  expect basket_of(tab) == "4 of 5"
   tab.click("Aim as for throw 2")
   expect spells_of(tab) == ""
   expect notebook_of(tab)
@@ -253,7 +253,7 @@ test "until the count, a pass shows nowhere outside the stage and the family tre
   elsewhere = "header, .paper, .mark, .records"
   before = text_of(tab, elsewhere)
   tab.click("Spring!")
-  while tab.is_disabled(css("input[aria-label=Angle]")) {
+  while is_flying(tab) {
     expect text_of(tab, elsewhere) == before and not tab.is_visible("Honors")
     expect text_of(tab, ".speech") == "“Silence, please. I am counting.”"
     wait(500ms)
@@ -319,8 +319,6 @@ fn earned(sat: ModelPaper, deeds: [Deed]) -> Int {
   if sat.old_mark > 0 { return sat.old_mark }
   stars_after(deeds[..deeds.find(:pass) else return 0])
 }
-
-fn starred(count: Int) -> Text { "★".repeat(count) + "☆".repeat(3 - count) }
 
 fn expect_marks(tab: BrowserTab, sat: ModelPaper, deeds: [List<Deed>]) {
   for other in ModelPaper.all {
@@ -458,7 +456,7 @@ fn play_in_two_tabs(steps: [Step]) -> List<List<Text>> {
     for at, either in tabs {
       expect_marks(either, open[at], in_air[at] else deeds)
       expect spells_of(either) == changed_signs(open[at], signs[at]).join(", ")
-      expect text_of(either, ".desk h2 strong") == "{questions[at].asked}"
+      expect number_asked(either) == "{questions[at].asked}"
       done = (in_air[at] else deeds)[Int(open[at])]
       expect either.is_visible(role(:button, "Encore"))
         == has_offer(questions[at], open[at], done, in_air[at] is not none)

@@ -14,6 +14,13 @@ pub fn throw_at(tab: BrowserTab, angle: Int, power: Int) {
   tab.click("Skip")
 }
 
+// Throws with Space, as the stage is aimed, and skips to the end with Escape.
+pub fn throw_by_keys(tab: BrowserTab) {
+  tab.press("space")
+  expect is_flying(tab)
+  tab.press("escape")
+}
+
 // Gives a hat a sign, with the mouse.
 pub fn cast_on(tab: BrowserTab, letter: Str, sign: Str) {
   tab.click("Hat {letter}")
@@ -67,13 +74,30 @@ pub fn letter_of(tab: BrowserTab, hat: Str) -> Text {
 pub fn text_of(tab: BrowserTab, selector: Str) -> Text { tab.texts(css(selector)).join(" | ") }
 
 pub fn aim_of(tab: BrowserTab) -> Text { text_of(tab, ".controls b") }
-pub fn is_flying(tab: BrowserTab) -> Bool { tab.is_disabled(css("input[aria-label=Angle]")) }
+pub fn number_asked(tab: BrowserTab) -> Text { text_of(tab, ".desk h2 strong") }
+pub fn has_popup(tab: BrowserTab) -> Bool { tab.count(css("dialog, [role=menu]")) > 0 }
+
+// The sliders and Skip have to agree on this.
+pub fn is_flying(tab: BrowserTab) -> Bool {
+  can_skip = tab.is_enabled(css(".controls button", text: "Skip"))
+  expect tab.is_disabled(css("input[aria-label=Angle]")) == can_skip
+  can_skip
+}
+
+// The count, as in "6 of 5". The basket and the desk have to agree on the number that's asked for.
+pub fn basket_of(tab: BrowserTab) -> Text {
+  count = text_of(tab, ".basket .count")
+  expect count.ends_with(" of {number_asked(tab)}")
+  count
+}
 
 // What the desk says has been earned, or is on offer.
-pub fn mark_of(tab: BrowserTab) -> Text { text_of(tab, ".mark p") }
+pub fn mark_of(tab: BrowserTab) -> Text { text_of(tab, ".mark > p") }
 
 // The stars in the row of papers.
 pub fn marks_of(tab: BrowserTab) -> List<Text> { tab.texts(css("nav .stars")) }
+
+pub fn starred(count: Int) -> Text { "★".repeat(count) + "☆".repeat(3 - count) }
 
 // Opens the notebook, and reads each throw's number, angle, power, spells and total, in order.
 pub fn notebook_of(tab: BrowserTab) -> List<Text> {

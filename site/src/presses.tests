@@ -1,7 +1,7 @@
 import test_tabs { BoundingBox, BrowserTab, css, role, wait }
 import ./playing {
-  aim_of, cast_on, is_flying, mark_of, open_window, press_on, press_twice, spells_of, text_of,
-  throw_at,
+  aim_of, basket_of, cast_on, has_popup, is_flying, mark_of, number_asked, open_window, press_on,
+  press_twice, spells_of, throw_at,
 }
 
 with test_tabs
@@ -21,7 +21,7 @@ test "a double tap on a line of the notebook aims as for that throw, though the 
   wait(1s)
   cast_on(tab, "G", "pair")
   for button in ["Spring!", "Skip"] { tab.click(button) }
-  expect text_of(tab, ".basket .count") == "13 of 13" and mark_of(tab) == "Passed ★★★"
+  expect basket_of(tab) == "13 of 13" and mark_of(tab) == "Passed ★★★"
 }
 
 test "a double tap for the second hint leaves its aim, and a tap half a second later aims" {
@@ -41,9 +41,9 @@ test "a double tap for the second hint leaves its aim, and a tap half a second l
 
 // The number asked for, the mark, the aim and the spells, and whatever is in the air or open.
 fn state_of(tab: BrowserTab) -> Text {
-  var parts = tab.texts(css(".desk h2 strong, .mark > p")) + [aim_of(tab), spells_of(tab)]
+  var parts: List<Text> = [number_asked(tab), mark_of(tab), aim_of(tab), spells_of(tab)]
   if is_flying(tab) { parts.push("flying") }
-  if tab.count(css("dialog, [role=menu]")) > 0 { parts.push("open") }
+  if has_popup(tab) { parts.push("open") }
   parts.filter(it => not it.is_empty()).join(" | ")
 }
 

@@ -2,7 +2,7 @@
 import json
 import random
 import test_tabs { BrowserTab, css, open_blank_tab, role }
-import ./playing { mark_of, marks_of, throw_at }
+import ./playing { mark_of, marks_of, starred, throw_at }
 import ./rules/transcript { Transcript }
 
 with test_tabs
@@ -41,8 +41,6 @@ fn on_offer(deeds: [Deed]) -> Int {
   number = angles_of(deeds).size + 1
   max(1, 3 - Int(number > 3) - Int(number > 8) - hints_of(deeds))
 }
-
-fn starred(count: Int) -> Text { "★".repeat(count) + "☆".repeat(3 - count) }
 
 fn expect_saved(tab: BrowserTab, entries: [Entry]) {
   saved = json.decode<Transcript>(tab.stored(:local, "notebooks") else "\{}")

@@ -1,15 +1,12 @@
 import test_tabs { BoundingBox, BrowserTab, css, open_tab, role, wait }
 import ../playing {
-  cast_on, is_within, mark_of, marks_of, notebook_of, spells_of, take_aim, text_of, throw_at,
-  window_of,
+  aim_of, basket_of, cast_on, is_flying, is_within, mark_of, marks_of, notebook_of, spells_of,
+  take_aim, text_of, throw_at, throw_by_keys, window_of,
 }
 
 with test_tabs
 
 const encore_remark = "“An encore? Then the same hall, and one rabbit more.”"
-
-// The question and the basket, as in "6 | 0 of 6".
-fn score_of(tab: BrowserTab) -> Text { text_of(tab, ".desk h2 strong, .basket .count") }
 
 fn offers_encore(tab: BrowserTab) -> Bool { tab.is_visible(role(:button, "Encore")) }
 
@@ -23,14 +20,14 @@ test "a passed paper offers an encore, and each that's met offers the next" {
   tab = open_tab("/")
   expect not offers_encore(tab)
   throw_at(tab, 60, 6)
-  expect score_of(tab) == "5 | 5 of 5" and mark_of(tab) == "Passed ★★★"
+  expect basket_of(tab) == "5 of 5" and mark_of(tab) == "Passed ★★★"
   expect text_of(tab, ".placard") == ""
 
   tab.click("Encore")
-  expect score_of(tab) == "6 | 0 of 6" and text_of(tab, ".controls b") == "60° | 6"
+  expect basket_of(tab) == "0 of 6" and aim_of(tab) == "60° | 6"
   expect text_of(tab, ".placard") == "Encore 1" and text_of(tab, ".speech") == encore_remark
   expect not offers_encore(tab) and not is_celebrating(tab)
-  for key in ["space", "escape"] { tab.press(key) }
+  throw_by_keys(tab)
   expect text_of(tab, ".speech") == "“5 rabbits. Just one short. I counted twice.”"
   expect not offers_encore(tab) and not is_celebrating(tab)
   throw_at(tab, 45, 7)
@@ -38,9 +35,9 @@ test "a passed paper offers an encore, and each that's met offers the next" {
   expect is_celebrating(tab) and text_of(tab, ".banner") == "Exactly six!"
 
   tab.click("Encore")
-  expect score_of(tab) == "7 | 0 of 7" and text_of(tab, ".placard") == "Encore 2"
+  expect basket_of(tab) == "0 of 7" and text_of(tab, ".placard") == "Encore 2"
   throw_at(tab, 55, 7)
-  expect score_of(tab) == "7 | 7 of 7" and is_celebrating(tab)
+  expect basket_of(tab) == "7 of 7" and is_celebrating(tab)
   expect notebook_of(tab) == ["1 60° 6 5", "2 60° 6 5", "3 45° 7 6", "4 55° 7 7"]
   expect mark_of(tab) == "Passed ★★★"
 }
@@ -52,12 +49,12 @@ test "the notebook goes by an encore's number, but an earlier throw doesn't meet
   for (angle, power) in [(45, 7), (75, 6)] { throw_at(tab, angle, power) }
   expect notebook_of(tab) == ["1 45° 7 8", "2 75° 6 7"] and text_of(tab, ".exact") == "7"
   tab.click("Encore")
-  expect score_of(tab) == "8 | 0 of 8" and text_of(tab, ".exact") == "8"
+  expect basket_of(tab) == "0 of 8" and text_of(tab, ".exact") == "8"
   expect text_of(tab, ".trials") == "The examiner tried all 780 aims, and 17 of them made 8."
   tab.click("Aim as for throw 1")
   expect not offers_encore(tab)
-  for key in ["space", "escape"] { tab.press(key) }
-  expect score_of(tab) == "8 | 8 of 8" and offers_encore(tab)
+  throw_by_keys(tab)
+  expect basket_of(tab) == "8 of 8" and offers_encore(tab)
 }
 
 test "an encore keeps the spells, and can be met with them" {
@@ -65,12 +62,12 @@ test "an encore keeps the spells, and can be met with them" {
   tab = open_tab("/")
   tab.click("Paper 4")
   throw_at(tab, 58, 7)
-  expect score_of(tab) == "3 | 3 of 3"
+  expect basket_of(tab) == "3 of 3"
   cast_on(tab, "A", "pair")
   tab.click("Encore")
-  expect score_of(tab) == "4 | 0 of 4" and spells_of(tab) == "A pair"
+  expect basket_of(tab) == "0 of 4" and spells_of(tab) == "A pair"
   throw_at(tab, 58, 7)
-  expect score_of(tab) == "4 | 4 of 4" and offers_encore(tab)
+  expect basket_of(tab) == "4 of 4" and offers_encore(tab)
   expect notebook_of(tab) == ["1 58° 7 3", "2 58° 7 A pair 4"]
 }
 
@@ -83,17 +80,17 @@ test "an encore has no hints or stars, its offer outlasts a miss, and another pa
   tab.click("Encore")
   expect text_of(tab, ".speech") == encore_remark and text_of(tab, ".mark button") == "Next paper"
   throw_at(tab, 45, 7)
-  expect score_of(tab) == "6 | 6 of 6" and mark_of(tab) == "Passed ★☆☆"
+  expect basket_of(tab) == "6 of 6" and mark_of(tab) == "Passed ★☆☆"
   throw_at(tab, 46, 7)
   expect text_of(tab, ".speech") == "“9 rabbits. That is three too many. Who is to feed them?”"
   tab.click("Paper 1")
-  expect score_of(tab) == "6 | 9 of 6" and offers_encore(tab)
+  expect basket_of(tab) == "9 of 6" and offers_encore(tab)
 
   for paper in ["Paper 2", "Paper 1"] { tab.click(paper) }
-  expect score_of(tab) == "5 | 0 of 5" and text_of(tab, ".placard") == ""
+  expect basket_of(tab) == "0 of 5" and text_of(tab, ".placard") == ""
   expect text_of(tab, ".speech") == "“Oh, very well: 60° at power 6.”"
   tab.click("Encore")
-  expect score_of(tab) == "6 | 0 of 6" and marks_of(tab)[0] == "★☆☆"
+  expect basket_of(tab) == "0 of 6" and marks_of(tab)[0] == "★☆☆"
 }
 
 test "no encore is taken or earned in mid-air, and a reload ends one" {
@@ -106,7 +103,7 @@ test "no encore is taken or earned in mid-air, and a reload ends one" {
   expect tab.is_disabled("Encore")
   tab.press_in("Encore", "enter")
   wait(10s)
-  expect score_of(tab) == "5 | 6 of 5"
+  expect basket_of(tab) == "6 of 5"
   expect text_of(tab, ".speech") == "“6 rabbits. One too many, and no, you may not hide it.”"
 
   tab.click("Encore")
@@ -116,7 +113,7 @@ test "no encore is taken or earned in mid-air, and a reload ends one" {
   expect not offers_encore(tab)
   tab.reload()
   tab.click("Paper 1")
-  expect score_of(tab) == "5 | 0 of 5" and mark_of(tab) == "Passed ★★★"
+  expect basket_of(tab) == "0 of 5" and mark_of(tab) == "Passed ★★★"
   expect notebook_of(tab) == ["1 60° 6 5", "2 45° 7 6", "3 45° 7 6"]
 }
 
@@ -125,11 +122,11 @@ test "each tab has its own encore, which another's throw doesn't meet" {
   (first, second) = (open_tab("/"), open_tab("/"))
   throw_at(first, 60, 6)
   first.click("Encore")
-  expect score_of(second) == "5 | 0 of 5" and offers_encore(second)
+  expect basket_of(second) == "0 of 5" and offers_encore(second)
   throw_at(second, 45, 7)
   expect text_of(second, ".speech") == "“6 rabbits. One too many, and no, you may not hide it.”"
   expect notebook_of(first) == ["1 60° 6 5", "2 45° 7 6"]
-  expect score_of(first) == "6 | 0 of 6" and not offers_encore(first)
+  expect basket_of(first) == "0 of 6" and not offers_encore(first)
 }
 
 test "however an encore is taken, it's taken once, and the keys then play" {
@@ -142,9 +139,9 @@ test "however an encore is taken, it's taken once, and the keys then play" {
     key => tab.press_in("Encore", key)
   }
 
-  expect score_of(tab) == "6 | 0 of 6" and tab.is_disabled("Skip")
+  expect basket_of(tab) == "0 of 6" and not is_flying(tab)
   for key in ["up", "right", "space"] { tab.press(key) }
-  expect text_of(tab, ".controls b") == "61° | 7" and tab.is_enabled("Skip")
+  expect aim_of(tab) == "61° | 7" and is_flying(tab)
 }
 
 test "the diploma says thirteen during an encore, and an honors problem has encores too" {
@@ -154,13 +151,13 @@ test "the diploma says thirteen during an encore, and an honors problem has enco
   throw_at(tab, 32, 7)
   tab.click("Encore")
   tab.click("Your diploma")
-  expect score_of(tab) == "14 | 0 of 14" and text_of(tab, ".citation").contains("exactly thirteen")
+  expect basket_of(tab) == "0 of 14" and text_of(tab, ".citation").contains("exactly thirteen")
   expect tab.count(css(".diploma .rabbit")) == 13 and text_of(tab, ".seal") == "3 of 18 stars"
   tab.click("Sit for honors")
   throw_at(tab, 28, 10)
-  expect score_of(tab) == "17 | 17 of 17"
+  expect basket_of(tab) == "17 of 17"
   tab.click("Encore")
-  expect score_of(tab) == "18 | 0 of 18"
+  expect basket_of(tab) == "0 of 18"
 }
 
 test "the desk says why there's no encore, where no trial made the next number" {
@@ -174,7 +171,7 @@ test "the desk says why there's no encore, where no trial made the next number" 
     throw_at(tab, angle, power)
   }
 
-  expect score_of(tab) == "10 | 10 of 10" and not offers_encore(tab)
+  expect basket_of(tab) == "10 of 10" and not offers_encore(tab)
   expect text_of(tab, ".mark small") == "No encore: no trial made 11."
 }
 
@@ -184,7 +181,7 @@ test "an encore ends if its paper's pass is cleared from storage" {
   throw_at(tab, 60, 6)
   tab.click("Encore")
   tab.store(:local, "notebooks", none)
-  expect score_of(tab) == "5 | 0 of 5" and mark_of(tab) == "Throw 1, for ★★★"
+  expect basket_of(tab) == "0 of 5" and mark_of(tab) == "Throw 1, for ★★★"
 }
 
 fn expect_desk_to_fit(tab: BrowserTab, screen: BoundingBox) {
@@ -213,7 +210,7 @@ test "on a phone, the encore's button shows whole, and the stage stays put" {
   stage = tab.bounding_box(css("#stage"))
   for (angle, power, total) in [(57, 6, 24), (38, 3, 25), (36, 6, 26)] {
     throw_at(tab, angle, power)
-    expect score_of(tab) == "{total} | {total} of {total}"
+    expect basket_of(tab) == "{total} of {total}"
     expect text_of(tab, ".mark button") == "Encore | Next paper"
     expect_desk_to_fit(tab, screen)
     tab.click("Encore")

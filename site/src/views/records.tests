@@ -1,5 +1,5 @@
 import test_tabs { BrowserTab, css, open_tab, role, wait }
-import ../playing { cast_on, take_aim, text_of, throw_at }
+import ../playing { aim_of, basket_of, cast_on, is_flying, take_aim, text_of, throw_at }
 import ../rules/aim { every_aim }
 import ../rules/cascade { throw }
 import ../rules/family { family_of }
@@ -124,14 +124,14 @@ test "the notebook lists throws from the latest, and can aim as for any of them"
   expect tab.texts(css("tbody td")) == ["2", "60°", "6", "", "5", "", "1", "45°", "7", "", "6", ""]
   expect text_of(tab, ".exact") == "5"
   tab.click("Aim as for throw 1")
-  expect text_of(tab, ".controls b") == "45° | 7"
+  expect aim_of(tab) == "45° | 7"
 }
 
 test "the arrows and Space play after a click on Notebook" {
   tab = open_tab("/")
   tab.click("Notebook")
   for key in ["up", "space", "escape"] { tab.press(key) }
-  expect text_of(tab, ".controls b") == "46° | 7"
+  expect aim_of(tab) == "46° | 7"
   expect text_of(tab, "tbody td").starts_with("1 | 46° | 7 | ")
 }
 
@@ -153,7 +153,7 @@ test "after a click or a tap on any tab, wherever the focus was, every key plays
       place = tab.bounding_box(title)
       if by_finger { tab.tap(title) } else { tab.click(title) }
       for key in ["up", "up", "down", "left", "left", "right", "space"] { tab.press(key) }
-      expect text_of(tab, ".controls b") == "46° | 6" and tab.is_enabled("Skip")
+      expect aim_of(tab) == "46° | 6" and is_flying(tab)
       expect open_sheet(tab) == title and tab.bounding_box(title) == place
       tab.press("escape")
     }
@@ -173,7 +173,7 @@ test "someone who reaches the tabs by keyboard moves among them with the arrows"
     expect open_sheet(tab) == title and tab.is_focused(title)
   }
 
-  expect text_of(tab, ".controls b") == "45° | 7" and tab.is_disabled("Skip")
+  expect aim_of(tab) == "45° | 7" and not is_flying(tab)
 }
 
 test "Escape skips to the count after the notebook has been opened" {
@@ -181,7 +181,7 @@ test "Escape skips to the count after the notebook has been opened" {
   tab.click("Spring!")
   tab.click("Notebook")
   tab.press("escape")
-  expect text_of(tab, ".basket .count") == "6 of 5"
+  expect basket_of(tab) == "6 of 5"
 }
 
 // A heading that's cut to "An…" still has all of its text, so only its layout gives it away.

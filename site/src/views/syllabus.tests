@@ -1,6 +1,7 @@
 import test_tabs { BrowserTab, css, open_blank_tab, open_tab, role, wait }
 import ../playing {
-  is_within, mark_of, marks_of, notebook_of, take_aim, text_of, throw_at, window_of,
+  aim_of, basket_of, is_flying, is_within, mark_of, marks_of, notebook_of, starred, take_aim,
+  text_of, throw_at, window_of,
 }
 
 with test_tabs
@@ -54,7 +55,7 @@ test "after a reload, the diploma and a passed honors problem can be had again" 
   expect mark_of(tab) == "Passed ★★★" and notebook_of(tab) == ["1 28° 10 17"]
   tab.click("Honors")
   tab.click(role(:menuitemradio, "Honors Problem 2"))
-  expect text_of(tab, ".paper, .mark p") == "Honors Problem 2 | Throw 1, for ★★★"
+  expect text_of(tab, ".paper") == "Honors Problem 2" and mark_of(tab) == "Throw 1, for ★★★"
 }
 
 // The course has three stars a paper, and the honors problems have two, three, one, two and so on.
@@ -73,7 +74,7 @@ test "the honors on offer are those passed and the next, and any can be chosen, 
   screen = window_of(tab, width, height)
   var listed: List<Text> = ["Honors Problem {passed + 1} ☆☆☆"]
   for number in reverse 1..=passed {
-    listed.push("Honors Problem {number} {["★☆☆", "★★☆", "★★★"][number % 3]}")
+    listed.push("Honors Problem {number} {starred(number % 3 + 1)}")
   }
 
   for number in [1, passed + 1, passed / 2 + 1] {
@@ -94,7 +95,7 @@ test "the honors on offer are those passed and the next, and any can be chosen, 
 
       expect text_of(tab, ".paper") == "Honors Problem {number}"
       expect mark_of(tab).starts_with("Passed") == (number <= passed)
-      expect tab.is_focused(css("#stage")) and tab.is_disabled("Skip")
+      expect tab.is_focused(css("#stage")) and not is_flying(tab)
     }
   }
 }
@@ -103,12 +104,12 @@ test "keys in the list of honors don't play the game behind it" {
   tab = open_with_honors(3)
   tab.press_in("Honors", "enter")
   for key in ["down", "down", "up", "left", "right", "right", "escape"] { tab.press(key) }
-  expect text_of(tab, ".controls b") == "45° | 7" and tab.count(role(:menu)) == 0
+  expect aim_of(tab) == "45° | 7" and tab.count(role(:menu)) == 0
 
   tab.click("Spring!")
   tab.press_in("Honors", "enter")
   tab.press("escape")
-  expect tab.is_enabled("Skip") and tab.count(role(:menu)) == 0
+  expect is_flying(tab) and tab.count(role(:menu)) == 0
 }
 
 test "whatever lies under an honors problem, a double click on it only opens it" {
@@ -119,8 +120,8 @@ test "whatever lies under an honors problem, a double click on it only opens it"
   for number in reverse 6..=21 {
     tab.click("Honors")
     tab.double_click(role(:menuitemradio, "Honors Problem {number}"))
-    expect text_of(tab, ".paper, .controls b") == "Honors Problem {number} | 45° | 7"
-    expect tab.is_disabled("Skip")
+    expect text_of(tab, ".paper") == "Honors Problem {number}" and aim_of(tab) == "45° | 7"
+    expect not is_flying(tab)
     wait(1s)
   }
 }
@@ -147,8 +148,8 @@ test "marks outlast a reload, and playing on doesn't lower one" {
   tab.click("Paper 1")
   for _ in 0..3 { throw_at(tab, 45, 7) }
   throw_at(tab, 60, 6)
-  expect text_of(tab, ".mark p") == "Passed ★★★"
-  expect tab.texts(css("nav .stars"))[..2] == ["★★★", "☆☆☆"]
+  expect mark_of(tab) == "Passed ★★★"
+  expect marks_of(tab)[..2] == ["★★★", "☆☆☆"]
 }
 
 test "changing papers in mid-throw clears the stage, and choosing the same paper changes nothing" {
@@ -160,9 +161,9 @@ test "changing papers in mid-throw clears the stage, and choosing the same paper
   expect tab.count(css(".troupe")) == 1
   tab.click("Paper 6")
   wait(10s)
-  expect tab.count(css(".troupe")) == 0 and text_of(tab, ".basket .count") == "0 of 13"
+  expect tab.count(css(".troupe")) == 0 and basket_of(tab) == "0 of 13"
   expect tab.count(css(".family")) == 0 and tab.is_visible("The hats in this hall")
-  expect text_of(tab, ".mark p") == "Throw 1, for ★★★"
+  expect mark_of(tab) == "Throw 1, for ★★★"
   expect marks_of(tab) == ["★★★", "☆☆☆", "☆☆☆", "☆☆☆", "☆☆☆", "☆☆☆"]
 }
 
@@ -172,7 +173,7 @@ test "a double click on Next paper buys no hint" {
   button = tab.bounding_box("Next paper")
   tab.double_click("Next paper")
   expect tab.bounding_box("Hint, for a star").overlaps(button)
-  expect text_of(tab, ".mark p") == "Throw 1, for ★★★"
+  expect mark_of(tab) == "Throw 1, for ★★★"
 }
 
 test "a double click on Next paper goes on by one, though that paper is passed too" {
@@ -190,13 +191,13 @@ test "a double click on Sit for honors spends no throw" {
   expect tab.bounding_box("Sit for honors").overlaps(tab.bounding_box(css("#stage")))
   tab.double_click("Sit for honors")
   tab.press("escape")
-  expect text_of(tab, ".paper, .mark p") == "Honors Problem 1 | Throw 1, for ★★★"
+  expect text_of(tab, ".paper") == "Honors Problem 1" and mark_of(tab) == "Throw 1, for ★★★"
 }
 
 test "saved marks that can't be read give a fresh start" {
   tab = open_tab("/")
   tab.store(:local, "transcript", `{"best":[[1,2]]}`)
-  expect tab.texts(css("nav .stars"))[0] == "★★☆"
+  expect marks_of(tab)[0] == "★★☆"
   tab.store(:local, "transcript", `{"best":[[1,9]]}`)
   tab.reload()
   expect text_of(tab, ".paper") == "Elementary Multiplication"

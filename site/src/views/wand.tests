@@ -1,12 +1,10 @@
 import test_tabs { BrowserTab, css, open_tab, role, wait }
 import ../playing {
-  cast_on, letter_of, mark_of, notebook_of, save_as_before_spells, spells_of, take_aim, text_of,
-  throw_at,
+  aim_of, basket_of, cast_on, is_flying, letter_of, mark_of, notebook_of, save_as_before_spells,
+  spells_of, text_of, throw_at, throw_by_keys,
 }
 
 with test_tabs
-
-fn basket_of(tab: BrowserTab) -> Text { text_of(tab, ".basket .count") }
 
 test "a near miss is turned into a pass, and its tree stays as it was thrown" {
   tab = open_tab("/")
@@ -23,11 +21,11 @@ test "a near miss is turned into a pass, and its tree stays as it was thrown" {
   place = tab.attribute(css(".hat-label:has(.spell)"), "transform") else ""
   expect tab.count(css(".hat.rule-pair[transform='{place}'] .pip.lit")) == 2
   expect text_of(tab, ".hat-button:has(.spell-mark) > :is(b, span)") == "G | pair"
-  expect basket_of(tab) == "0 of 13" and text_of(tab, ".controls b") == "70° | 9"
+  expect basket_of(tab) == "0 of 13" and aim_of(tab) == "70° | 9"
   expect text_of(tab, ".leaf") == tree and tree.ends_with("= 11 in the basket")
   expect mark_of(tab) == "Throw 2, for ★★★"
 
-  for key in ["space", "escape"] { tab.press(key) }
+  throw_by_keys(tab)
   expect basket_of(tab) == "13 of 13" and mark_of(tab) == "Passed ★★★"
   expect tab.is_visible("Your diploma") and spells_of(tab) == "G pair"
   expect notebook_of(tab) == ["1 70° 9 11", "2 70° 9 G pair 13"]
@@ -107,7 +105,7 @@ test "nothing is cast or lifted while a throw is in the air" {
   wait(1s)
   expect tab.count(css(".hat-button:disabled")) == 5 and tab.is_disabled("Lift all spells")
   tab.press_in("Lift all spells", "enter")
-  expect spells_of(tab) == "B pair" and tab.is_enabled("Skip")
+  expect spells_of(tab) == "B pair" and is_flying(tab)
   tab.click("Skip")
   expect basket_of(tab) == "4 of 5" and tab.count(css(".hat-button:disabled")) == 0
 }
@@ -118,9 +116,9 @@ test "a menu that's left open as a drag throws casts nothing" {
   tab.finger_move(css("#stage"), 254.0, 334.0)
   tab.press_in("Hat A", "enter")
   tab.finger_up()
-  expect tab.is_enabled("Skip") and tab.count(role(:menu)) == 1
+  expect is_flying(tab) and tab.count(role(:menu)) == 1
   for key in ["end", "enter"] { tab.press(key) }
-  expect spells_of(tab) == "" and tab.is_enabled("Skip")
+  expect spells_of(tab) == "" and is_flying(tab)
   tab.click("Skip")
   expect basket_of(tab) == "5 of 5"
 }
@@ -147,18 +145,18 @@ test "spells are cast by keyboard alone, on a paper that was saved before there 
   for hat in ["Hat E", "Hat F"] {
     tab_to(tab, hat)
     for key in [opener, "home", "down", "down", "down", picker] { tab.press(key) }
-    expect tab.is_focused(hat) and tab.is_disabled("Skip")
+    expect tab.is_focused(hat) and not is_flying(tab)
   }
 
-  expect spells_of(tab) == "E pair, F pair" and text_of(tab, ".controls b") == "45° | 7"
+  expect spells_of(tab) == "E pair, F pair" and aim_of(tab) == "45° | 7"
   expect tab.attribute("Hat E", "aria-description") == "pair, under a spell"
   tab_to(tab, "Spring!", key: "shift+tab")
-  for key in ["space", "escape"] { tab.press(key) }
+  throw_by_keys(tab)
   expect basket_of(tab) == "7 of 7" and mark_of(tab) == "Passed ★★☆"
 
   tab_to(tab, "Lift all spells")
   tab.press(picker)
-  expect spells_of(tab) == "" and tab.is_focused("Lift all spells") and tab.is_disabled("Skip")
+  expect spells_of(tab) == "" and tab.is_focused("Lift all spells") and not is_flying(tab)
   expect notebook_of(tab) == ["1 45° 7 8", "2 45° 7 E pair F pair 7"]
 }
 
@@ -181,9 +179,9 @@ test "after a pointer casts, lifts or is refused, the page stays put and every k
   ] {
     press(tab, button, by_finger)
     if button.starts_with("Hat") { press(tab, "pair pairing hat", by_finger) }
-    expect spells_of(tab) == spells and tab.is_disabled("Skip")
+    expect spells_of(tab) == spells and not is_flying(tab)
     for key in ["up", "left", "space"] { tab.press(key) }
-    expect text_of(tab, ".controls b") == "46° | 6" and tab.is_enabled("Skip")
+    expect aim_of(tab) == "46° | 6" and is_flying(tab)
     for key in ["escape", "down", "right"] { tab.press(key) }
     expect tab.bounding_box("Hat A") == place
   }
@@ -214,7 +212,7 @@ test "whatever lies under a sign, a double press on it only casts" {
       }
 
       expect text_of(tab, "[aria-label='Hat {letter}'] span") == sign
-      expect text_of(tab, ".controls b") == "45° | 7" and tab.is_disabled("Skip")
+      expect aim_of(tab) == "45° | 7" and not is_flying(tab)
       expect mark_of(tab) == "Throw 1, for ★★★"
       wait(1s)
     }
@@ -227,7 +225,7 @@ test "a press on a hat only aims" {
   tab = open_tab("/")
   tab.finger_down(css("#stage"), 269.0, 325.0)
   tab.finger_up()
-  expect text_of(tab, ".controls b") == "58° | 6" and tab.is_disabled("Skip")
+  expect aim_of(tab) == "58° | 6" and not is_flying(tab)
   expect spells_of(tab) == "" and tab.count(role(:menu)) == 0
 }
 
@@ -239,7 +237,7 @@ test "a hint lifts all spells, and the examiner speaks of the hall with none" {
   cast_on(tab, "D", "pair")
   expect text_of(tab, ".speech") == "“Power 6, but that is for the hall with no spells.”"
   tab.click("Hint, for a star")
-  expect spells_of(tab) == "" and text_of(tab, ".controls b") == "60° | 6"
+  expect spells_of(tab) == "" and aim_of(tab) == "60° | 6"
 
   cast_on(tab, "A", "+1")
   expect text_of(tab, ".desk h2") == "Exactly 5 rabbits, please."
@@ -247,7 +245,7 @@ test "a hint lifts all spells, and the examiner speaks of the hall with none" {
 
   // There's no hint left to take, so this lifts nothing.
   tab.press_in("Hint", "enter")
-  for key in ["space", "escape"] { tab.press(key) }
+  throw_by_keys(tab)
   expect basket_of(tab) == "4 of 5" and mark_of(tab) == "Throw 2, for ★☆☆"
   tab.click("Notebook")
   expect text_of(tab, ".trials")
@@ -256,7 +254,7 @@ test "a hint lifts all spells, and the examiner speaks of the hall with none" {
   tab.click("Lift all spells")
   expect text_of(tab, ".speech") == "“Oh, very well: 60° at power 6.”"
   expect text_of(tab, ".trials") == "The examiner tried all 780 aims, and 150 of them made 5."
-  for key in ["space", "escape"] { tab.press(key) }
+  throw_by_keys(tab)
   expect basket_of(tab) == "5 of 5" and mark_of(tab) == "Passed ★☆☆"
 }
 
@@ -270,7 +268,7 @@ test "on every paper, the second hint passes as it leaves the stage, whatever sp
     for letter in ["A", "B", "C", "D", "E"] { cast_on(tab, letter, "−1") }
     expect tab.count(css(".hat-button .spell-mark")) == 2
     tab.press_in("Hint, for a star", "enter")
-    for key in ["space", "escape"] { tab.press(key) }
+    throw_by_keys(tab)
     expect mark_of(tab) == "Passed ★☆☆"
   }
 }
