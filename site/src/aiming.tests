@@ -1,8 +1,8 @@
 import random
 import test_tabs { BrowserTab, css, open_tab, wait }
 import ./playing {
-  aim_of, basket_of, has_popup, is_flying, mark_of, notebook_of, press_on, take_aim, text_of,
-  throw_at,
+  aim_of, basket_of, has_popup, is_flying, mark_of, notebook_of, press_on, save_old_marks, take_aim,
+  text_of, throw_at,
 }
 
 with test_tabs
@@ -232,7 +232,7 @@ test "a drag that began on one paper throws nothing on the next" {
 test "however a paper is opened in mid-drag, and however the drag ends, the paper starts afresh" {
   set_time_limit(120s)
   tab = open_tab("/")
-  tab.store(:local, "transcript", `{"best":[[6,3]]}`)
+  save_old_marks(tab, [(6, 3)])
   throw_at(tab, 60, 6)
   tab.finger_down(css("#stage"), 400.0, 400.0)
   opener = each("Paper 2", "Next paper", "Honors")

@@ -1,12 +1,12 @@
 import test_tabs { BoundingBox, BrowserTab, css, open_tab, role, wait }
 import ./playing {
   aim_of, basket_of, cast_on, is_flying, is_within, letter_of, mark_of, notebook_of, open_window,
-  take_aim, text_of, throw_at, window_of,
+  save_old_marks, take_aim, text_of, throw_at, window_of,
 }
 import ./rules/aim { Aim }
 import ./rules/cascade { throw }
 import ./rules/hall { reach }
-import ./rules/hanging { hang_hats }
+import ./rules/halls { hall_of }
 import ./rules/papers
 
 with test_tabs
@@ -62,7 +62,7 @@ test "on every paper, the basket, the verdict, the tree and each hat's dots tell
   tab.set_frame_rate(10)
   is_skipped = each(true, false)
   for index, paper in papers.course {
-    hall = hang_hats(paper.hats, paper.seed)
+    hall = hall_of(index + 1)
     cascade = throw(hall, Aim { angle: 58, power: 7 }.arc())
     tab.click("Paper {index + 1}")
     take_aim(tab, 58, 7)
@@ -308,7 +308,7 @@ test "on a phone, nine hats' letters can be read, and their spells and a refusal
 
 test "at 320 pixels wide, a sum fits though it has every term, and large ones" {
   tab = open_tab("/")
-  tab.store(:local, "transcript", `{"best":[[1,3],[2,3],[3,3],[4,3],[5,3],[6,3]]}`)
+  save_old_marks(tab, [(1, 3), (2, 3), (3, 3), (4, 3), (5, 3), (6, 3)])
   tab.reload()
   tab.resize(320, 568)
   for letter in ["C", "G"] { cast_on(tab, letter, "+1") }
@@ -348,7 +348,7 @@ const heights = [240, 320, 480, 481, 800]
 test "any window from 320 by 240 fits the controls, and has the desk as large as on a phone" {
   set_time_limit(5m)
   tab = open_window(320, 640, each(false, true))
-  tab.store(:local, "transcript", `{"best":[[6,3]]}`)
+  save_old_marks(tab, [(6, 3)])
   tab.click("Paper 6")
   tab.click("Encore")
   throw_at(tab, 68, 5)

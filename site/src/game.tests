@@ -2,10 +2,11 @@ import random
 import test_tabs { BrowserTab, css, open_blank_tab, open_tab, role, wait }
 import ./playing {
   aim_of, basket_of, cast_on, is_flying, mark_of, marks_of, notebook_of, number_asked,
-  save_as_before_spells, spells_of, starred, take_aim, text_of, throw_at, throw_by_keys,
+  save_as_before_spells, save_old_marks, spells_of, starred, take_aim, text_of, throw_at,
+  throw_by_keys,
 }
 import ./rules/hall { Hat }
-import ./rules/hanging { hang_hats }
+import ./rules/halls { hall_of }
 
 with test_tabs
 
@@ -71,7 +72,7 @@ test "a hint in one tab costs a star in another" {
 
 test "a mark from before sittings were kept stays, and its paper opens as passed" {
   tab = open_tab("/")
-  tab.store(:local, "transcript", `{"best":[[3,2]]}`)
+  save_old_marks(tab, [(3, 2)])
   tab.reload()
   tab.click("Paper 3")
   expect mark_of(tab) == "Passed ★★☆" and notebook_of(tab).is_empty()
@@ -84,7 +85,7 @@ test "a mark outlasts whatever a tab with the old page saves later" {
   tab = open_tab("/")
   tab.click("Hint, for a star")
   throw_at(tab, 60, 6)
-  tab.store(:local, "transcript", `{"best":[[1,3],[2,1]]}`)
+  save_old_marks(tab, [(1, 3), (2, 1)])
   tab.reload()
   expect marks_of(tab)[..3] == ["★★☆", "★☆☆", "☆☆☆"]
 }
@@ -332,15 +333,10 @@ fn expect_marks(tab: BrowserTab, sat: ModelPaper, deeds: [List<Deed>]) {
   }
 }
 
-// A tab's spells are modeled by the signs of its hats, in the order of their letters.
-fn hats_of(sat: ModelPaper) -> List<Hat> {
-  hang_hats(papers.paper(sat.number).hats, papers.paper(sat.number).seed)
-}
-
 fn place_of(hat: Hat, hats: [Hat]) -> Int { hats.count(other => other.center.x < hat.center.x) }
 
 fn own_signs(sat: ModelPaper) -> List<Rule> {
-  hats_of(sat).sorted_by(hat => hat.center.x).map(hat => hat.rule)
+  hall_of(sat.number).sorted_by(hat => hat.center.x).map(hat => hat.rule)
 }
 
 fn letter_at(place: Int) -> Text { "{Char("ABCDEFGHI"[place])}" }
@@ -359,7 +355,7 @@ fn total_under(sat: ModelPaper, signs: [Rule], aim: Aim) -> Int {
     return if aim.angle == 45 { sat.missed } else { sat.target }
   }
 
-  hats = hats_of(sat)
+  hats = hall_of(sat.number)
   throw(hats.map(hat => Hat { ..hat, rule: signs[place_of(hat, hats)] }), aim.arc()).total
 }
 
@@ -378,7 +374,7 @@ fn has_offer(question: Question, sat: ModelPaper, deeds: [Deed], is_in_air: Bool
 fn play_in_two_tabs(steps: [Step]) -> List<List<Text>> {
   tabs = [open_blank_tab(), open_blank_tab()]
   tabs[0].store(:local, "muted", "true")
-  tabs[0].store(:local, "transcript", `{"best":[[6,2]]}`)
+  save_old_marks(tabs[0], [(6, 2)])
   for tab in tabs {
     tab.set_frame_rate(10)
     tab.visit("/")

@@ -1,7 +1,7 @@
 import test_tabs { BoundingBox, BrowserTab, css, role, wait }
 import ./playing {
-  aim_of, basket_of, has_popup, is_flying, mark_of, open_window, press_on, press_twice, spells_of,
-  text_of, throw_at, throw_by_keys,
+  aim_of, basket_of, has_popup, is_flying, mark_of, open_window, press_on, press_twice,
+  save_old_marks, spells_of, text_of, throw_at, throw_by_keys,
 }
 
 with test_tabs
@@ -72,7 +72,7 @@ fn slider_at(tab: BrowserTab, name: Str) -> Int {
 // Paper 6 has been passed, so it has an encore and the diploma, and the honors are listed.
 fn open_with_diploma(by_finger: Bool) -> BrowserTab {
   tab = open_window(if by_finger { 375 } else { 1280 }, 800, by_finger)
-  tab.store(:local, "transcript", `{"best":[[6,3]]}`)
+  save_old_marks(tab, [(6, 3)])
   tab
 }
 
@@ -160,7 +160,7 @@ test "a button that the keyboard reaches keeps Space, also when its menu or dial
 test "a press that opens a paper or buys a hint scrolls a short window down to the stage" {
   set_time_limit(120s)
   tab = open_window(375, 400, true)
-  tab.store(:local, "transcript", `{"best":[[6,3]]}`)
+  save_old_marks(tab, [(6, 3)])
   for (opener, button) in [
     ("", role(:button, "Hint, for a star")),
     ("", role(:button, "Paper 6")),

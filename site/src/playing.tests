@@ -105,6 +105,13 @@ pub fn notebook_of(tab: BrowserTab) -> List<Text> {
   tab.texts(css(".notebook tbody tr:has(button)")).reversed()
 }
 
+// Saves marks as the first page did, which is the quickest way to have papers passed. Each is a
+// paper and its stars.
+pub fn save_old_marks(tab: BrowserTab, marks: [(Int, Int)]) {
+  pairs = marks.map(((paper, stars)) => "[{paper},{stars}]")
+  tab.store(:local, "transcript", "\{\"best\":[{pairs.join(",")}]}")
+}
+
 // Saves one sitting as the page before spells did. Each throw is an angle, a power and a total.
 pub fn save_as_before_spells(
   tab: BrowserTab,

@@ -1,7 +1,7 @@
 import test_tabs { BoundingBox, BrowserTab, css, role, wait }
 import ./playing {
   aim_of, basket_of, cast_on, has_popup, is_flying, mark_of, number_asked, open_window, press_on,
-  press_twice, spells_of, throw_at,
+  press_twice, save_old_marks, spells_of, throw_at,
 }
 
 with test_tabs
@@ -77,7 +77,7 @@ test "in any window, a double press on any button does just what one press does"
   )
 
   tab = open_window(width, height, by_finger)
-  tab.store(:local, "transcript", `{"best":[[6,2]]}`)
+  save_old_marks(tab, [(6, 2)])
   for (button, state) in tour {
     if not tab.is_visible(css("dialog")) { tab.scroll_by(css("html"), 0.0, -2000.0) }
     if button == "pair pairing hat" { tab.click("Hat E") }

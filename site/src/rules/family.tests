@@ -1,12 +1,9 @@
 import ./aim { Aim }
 import ./cascade { throw }
-import ./hanging { hang_hats }
+import ./halls { hall_of }
 import ./ledger { Ledger, ledger_of }
-import ./papers { paper }
 
-fn thrown(number: Int, aim: Aim) -> Cascade {
-  throw(hang_hats(paper(number).hats, paper(number).seed), aim.arc())
-}
+fn thrown(number: Int, aim: Aim) -> Cascade { throw(hall_of(number), aim.arc()) }
 
 test "a parent sits midway above its twins" {
   cascade = thrown(1, Aim { angle: 45, power: 7 })
@@ -25,7 +22,7 @@ test "a waiting rabbit is joined to the troupe that fetches it, and not to even 
 }
 
 test "every flight has its own place, and a clear drop if it lands" (seed: Int, aim: Aim) {
-  cascade = throw(hang_hats(paper(6).hats, seed), aim.arc())
+  cascade = throw(hall_of(6, seed: seed), aim.arc())
   members = family_of(cascade).members
   expect members.map(it => it.flight) == cascade.flights
   for member in members {
@@ -42,7 +39,7 @@ test "each rabbit that waits is fetched by one troupe, or else is in the ledger 
   seed: Int,
   aim: Aim,
 ) {
-  cascade = throw(hang_hats(paper(3).hats, seed), aim.arc())
+  cascade = throw(hall_of(3, seed: seed), aim.arc())
   members = family_of(cascade).members
   waiters = members.filter(it => it.flight.visit?.trick.leaves_one_waiting() == true)
   expect waiters.count(it => it.fetched_by is none) == ledger_of(cascade).waiting

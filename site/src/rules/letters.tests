@@ -1,5 +1,4 @@
-import ./hanging { hang_hats }
-import ./papers { paper }
+import ./halls { hall_of }
 import ./stage { Point }
 
 fn hats_at(places: [(F64, F64)]) -> List<Hat> {
@@ -12,8 +11,7 @@ test "letters go from left to right, with the higher hat first in a tie" {
 }
 
 test "on any paper, a hat's letter tells how many hats are to its left" {
-  chosen = paper(each(1..47))
-  hall = hang_hats(chosen.hats, chosen.seed)
+  hall = hall_of(each(1..47))
   expect letters_of(hall).map(letter => "ABCDEFGHI".bytes.find(letter[0]) else -1)
     == hall.map(hat => hall.count(other => other.center.x < hat.center.x))
 }

@@ -2,6 +2,7 @@ import ./aim { every_aim }
 import ./cascade { throw }
 import ./family { family_of }
 import ./hall { reach }
+import ./halls { hall_of }
 import ./ledger { ledger_of }
 import ./scene { final_tick, scene_at }
 import ./stage
@@ -25,8 +26,7 @@ test "each honors paper asks for a steady total" {
 // The proofs take the arcs' geometry as given, and say nothing of a call that panics.
 test "every throw of the course can be shown, and its rabbits never jump or change speed in a hat" {
   set_time_limit(120s)
-  chosen = paper(each(1..=6))
-  hats = hang_hats(chosen.hats, chosen.seed)
+  hats = hall_of(each(1..=6))
   for aim in every_aim() {
     cascade = throw(hats, aim.arc())
     expect scene_at(hats, cascade, final_tick(cascade)).in_basket == cascade.total

@@ -1,10 +1,9 @@
 import ./aim { Aim }
 import ./cascade { throw }
-import ./hanging { hang_hats }
-import ./papers { paper }
+import ./halls { hall_of }
 
 test "the show ends with the whole total in the basket, and nothing moving" (seed: Int, aim: Aim) {
-  hall = hang_hats(paper(6).hats, seed)
+  hall = hall_of(6, seed: seed)
   cascade = throw(hall, aim.arc())
   scene = scene_at(hall, cascade, final_tick(cascade))
   expect scene.in_basket == cascade.total

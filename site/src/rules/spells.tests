@@ -1,9 +1,6 @@
 import ./aim { Aim }
 import ./cascade { Flight, throw }
-import ./hanging { hang_hats }
-import ./papers { paper }
-
-fn hall_of(number: Int) -> List<Hat> { hang_hats(paper(number).hats, paper(number).seed) }
+import ./halls { hall_of }
 
 type Place = Size where it < 5
 

@@ -1,9 +1,11 @@
 import test_tabs { BrowserTab, css, open_tab, role, wait }
-import ../playing { aim_of, basket_of, cast_on, is_flying, take_aim, text_of, throw_at }
+import ../playing {
+  aim_of, basket_of, cast_on, is_flying, save_old_marks, take_aim, text_of, throw_at,
+}
 import ../rules/aim { every_aim }
 import ../rules/cascade { throw }
 import ../rules/family { family_of }
-import ../rules/hanging { hang_hats }
+import ../rules/halls { hall_of }
 import ../rules/papers { paper }
 
 with test_tabs
@@ -81,13 +83,12 @@ test "on a phone, no line of a passing throw's story is cut short" {
 test "every line of a paper's deepest story is shown whole, in a window of any width" {
   set_time_limit(120s)
   number = each(3, 4, 5, 6, 36)
-  hall = hang_hats(paper(number).hats, paper(number).seed)
+  hall = hall_of(number)
   deepest = every_aim().max_by(aim => family_of(throw(hall, aim.arc())).generations)
     else panic("there are no aims")
 
   tab = open_tab("/")
-  passed = List.filled_by(number - 1, index => "[{index + 1},3]").join(",")
-  tab.store(:local, "transcript", "\{\"best\":[{passed}]}")
+  save_old_marks(tab, List.filled_by(number - 1, index => (index + 1, 3)))
   tab.reload()
   expect text_of(tab, ".paper") == paper(number).title
   if number == 36 and each(false, true) {

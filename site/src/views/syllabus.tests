@@ -1,7 +1,7 @@
 import test_tabs { BrowserTab, css, open_blank_tab, open_tab, role, wait }
 import ../playing {
-  aim_of, basket_of, is_flying, is_within, mark_of, marks_of, notebook_of, starred, take_aim,
-  text_of, throw_at, window_of,
+  aim_of, basket_of, is_flying, is_within, mark_of, marks_of, notebook_of, save_old_marks, starred,
+  take_aim, text_of, throw_at, window_of,
 }
 
 with test_tabs
@@ -60,9 +60,9 @@ test "after a reload, the diploma and a passed honors problem can be had again" 
 
 // The course has three stars a paper, and the honors problems have two, three, one, two and so on.
 fn open_with_honors(passed: Int) -> BrowserTab {
-  marks = List.filled_by(6 + passed, at => "[{at + 1},{if at < 6 { 3 } else { (at - 5) % 3 + 1 }}]")
+  marks = List.filled_by(6 + passed, at => (at + 1, if at < 6 { 3 } else { (at - 5) % 3 + 1 }))
   tab = open_blank_tab()
-  tab.store(:local, "transcript", "\{\"best\":[{marks.join(",")}]}")
+  save_old_marks(tab, marks)
   tab.visit("/")
   tab
 }
@@ -178,7 +178,7 @@ test "a double click on Next paper buys no hint" {
 
 test "a double click on Next paper goes on by one, though that paper is passed too" {
   tab = open_tab("/")
-  tab.store(:local, "transcript", `{"best":[[1,3],[2,3]]}`)
+  save_old_marks(tab, [(1, 3), (2, 3)])
   tab.double_click("Next paper")
   expect text_of(tab, ".paper") == "The Hungry Hat"
 }
@@ -196,9 +196,9 @@ test "a double click on Sit for honors spends no throw" {
 
 test "saved marks that can't be read give a fresh start" {
   tab = open_tab("/")
-  tab.store(:local, "transcript", `{"best":[[1,2]]}`)
+  save_old_marks(tab, [(1, 2)])
   expect marks_of(tab)[0] == "★★☆"
-  tab.store(:local, "transcript", `{"best":[[1,9]]}`)
+  save_old_marks(tab, [(1, 9)])
   tab.reload()
   expect text_of(tab, ".paper") == "Elementary Multiplication"
 }
