@@ -1,8 +1,8 @@
 import random
 import test_tabs { BrowserTab, css, open_tab, wait }
 import ./playing {
-  aim_of, basket_of, has_popup, is_flying, mark_of, notebook_of, press_on, save_old_marks, take_aim,
-  text_of, throw_at,
+  Pointer, aim_of, basket_of, double_press, has_popup, is_flying, mark_of, notebook_of, press_at,
+  press_on, save_old_marks, take_aim, text_of, throw_at,
 }
 
 with test_tabs
@@ -32,15 +32,7 @@ test "a drag aims, and letting go throws" {
 
 test "a click or a tap only aims, and Space then throws" {
   tab = open_tab("/")
-  if each(false, true) {
-    tab.finger_down(css("#stage"), 400.0, 300.0)
-    tab.finger_up()
-  } else {
-    point_at(tab, 400.0, 300.0)
-    tab.pointer_down()
-    tab.pointer_up()
-  }
-
+  press_at(tab, css("#stage"), 400.0, 300.0, each(Pointer.mouse, Pointer.finger))
   expect aim_of(tab) == "43° | 10" and not is_flying(tab)
   expect mark_of(tab) == "Throw 1, for ★★★"
   tab.press("space")
@@ -67,7 +59,7 @@ const drags: List<List<(F64, F64)>> = [
 
 test "a press throws just if it has been 8 screen pixels from its start, on a stage of any size" {
   set_time_limit(120s)
-  by_finger = each(false, true)
+  pointer = each(Pointer.mouse, Pointer.finger)
   (width, height) = each((1600, 1200), (360, 740))
   tab = open_tab("/")
   tab.click("Turn sound off")
@@ -76,7 +68,7 @@ test "a press throws just if it has been 8 screen pixels from its start, on a st
   // Its points are in screen pixels, where the stage's own are in the drawing's units.
   frame = css(".proscenium")
   for path in still_paths + drags {
-    if by_finger {
+    if pointer == :finger {
       tab.finger_down(frame, 200.0, 100.0)
       for (x, y) in path { tab.finger_move(frame, 200.0 + x, 100.0 + y) }
     } else {
@@ -86,7 +78,7 @@ test "a press throws just if it has been 8 screen pixels from its start, on a st
     }
 
     is_promised = text_of(tab, ".prompt") == "Let go to spring!"
-    if by_finger { tab.finger_up() } else { tab.pointer_up() }
+    if pointer == :finger { tab.finger_up() } else { tab.pointer_up() }
     expect is_flying(tab) == drags.has(path) and is_promised == is_flying(tab)
     expect aim_of(tab) != "45° | 7"
     tab.press("escape")
@@ -159,7 +151,7 @@ test "from when two fingers are down until the last lifts, wherever they are, no
 
 test "however a dialog is closed, a double press stays off the stage, and a later press aims" {
   set_time_limit(120s)
-  by_finger = each(false, true)
+  pointer = each(Pointer.mouse, Pointer.finger)
   outside = css(".trousers")  // The student stands clear of both dialogs.
   (opener, closer) = each(
     ("How to play", "Back to the hall"),
@@ -179,35 +171,30 @@ test "however a dialog is closed, a double press stays off the stage, and a late
   wait(1s)
   tab.hover(css("dialog .primary"))  // This scrolls to the buttons.
   place = tab.bounding_box(closer)
-  press_on(tab, place, by_finger)
+  press_on(tab, place, pointer)
   expect tab.count(css("dialog")) == 0
 
   aim = aim_of(tab)
   wait(150ms)
-  press_on(tab, place, by_finger)
+  press_on(tab, place, pointer)
   expect aim_of(tab) == aim and not is_flying(tab)
 
   wait(600ms)
-  press_on(tab, place, by_finger)
+  press_on(tab, place, pointer)
   expect aim_of(tab) != aim and not is_flying(tab)
 }
 
 test "a double press that closes the help stays off the spells under it" {
-  by_finger = each(false, true)
+  pointer = each(Pointer.mouse, Pointer.finger)
   tab = open_tab("/")
   tab.click("How to play")
   wait(1s)
   tab.hover(css("dialog .primary"))
   place = tab.bounding_box("Back to the hall")
-  if by_finger {
-    for _ in 0..2 { press_on(tab, place, by_finger) }
-  } else {
-    tab.double_click("Back to the hall")
-  }
-
+  double_press(tab, "Back to the hall", pointer, gap: 0ms)
   expect not has_popup(tab)
   wait(600ms)
-  press_on(tab, place, by_finger)
+  press_on(tab, place, pointer)
   expect tab.count(css("[role=menu]")) == 1
 }
 

@@ -1,7 +1,7 @@
 import test_tabs { BoundingBox, BrowserTab, css, open_tab, role, wait }
 import ./playing {
-  aim_of, basket_of, cast_on, is_flying, is_within, letter_of, mark_of, notebook_of, open_window,
-  save_old_marks, take_aim, text_of, throw_at, window_of,
+  Pointer, aim_of, basket_of, cast_on, is_flying, is_within, letter_of, mark_of, notebook_of,
+  open_window, resize_window, save_old_marks, take_aim, text_of, throw_at,
 }
 import ./rules/aim { Aim }
 import ./rules/cascade { throw }
@@ -188,7 +188,7 @@ test "on a phone nothing is cut off, and the stage stays put whatever the examin
 
 test "at 844 by 390, the stage, the number asked for and Spring are all in view" {
   tab = open_tab("/")
-  screen = window_of(tab, 844, 390)
+  screen = resize_window(tab, 844, 390)
   for part in [css("#stage"), css(".desk h2"), "Spring!"] {
     expect is_within(tab.bounding_box(part), screen)
   }
@@ -213,7 +213,7 @@ test "on any phone on its side, all that's needed to play stays in view, on ever
   set_time_limit(120s)
   (width, height) = each((568, 320), (667, 375), (844, 390), (844, 340), (932, 430))
   tab = open_tab("/")
-  screen = window_of(tab, width, height)
+  screen = resize_window(tab, width, height)
   tab.click("Turn sound off")
   for opener in ["Paper 1", "Paper 2", "Paper 3", "Paper 4", "Paper 5", "Paper 6", "Honors"] {
     tab.click(opener)
@@ -236,7 +236,7 @@ test "on any phone, no sheet of the records and no dialog is wider than its box"
   set_time_limit(120s)
   (width, height) = each((320, 568), (340, 640), (360, 740), (390, 844), (568, 320), (844, 390))
   tab = open_tab("/")
-  screen = window_of(tab, width, height)
+  screen = resize_window(tab, width, height)
   tab.click("Turn sound off")
   tab.click("Paper 6")
   for (angle, power) in [(84, 12), (32, 7)] { throw_at(tab, angle, power) }
@@ -263,7 +263,7 @@ test "on a phone, a throw with two spells is cast, counted and written down, all
   set_time_limit(120s)
   (width, height) = each((320, 568), (844, 390))
   tab = open_tab("/")
-  screen = window_of(tab, width, height)
+  screen = resize_window(tab, width, height)
   tab.click("Paper 5")
   for letter in ["F", "H"] { cast_on(tab, letter, "×2") }
   throw_at(tab, 57, 3)
@@ -289,7 +289,7 @@ test "on a phone, nine hats' letters can be read, and their spells and a refusal
   set_time_limit(120s)
   (width, height) = each((320, 568), (568, 320), (844, 390))
   tab = open_tab("/")
-  screen = window_of(tab, width, height)
+  screen = resize_window(tab, width, height)
   tab.click("Paper 6")
   above_stage = tab.bounding_box(css("#stage")).y - tab.bounding_box(css(".desk")).y
   for _ in 0..2 { tab.press_in("Hint, for a star", "enter") }
@@ -329,8 +329,8 @@ fn expect_controls_to_fit(tab: BrowserTab, screen: BoundingBox) {
 test "in a small or a zoomed window, every control is within its width, before and after a pass" {
   set_time_limit(120s)
   (width, height) = each((480, 320), (533, 320), (568, 320), (427, 240), (320, 240))
-  tab = open_window(width, height, each(false, true))
-  screen = window_of(tab, width, height)
+  tab = open_window(width, height, each(Pointer.mouse, Pointer.finger))
+  screen = resize_window(tab, width, height)
   tab.click("Paper 6")
   expect_controls_to_fit(tab, screen)
   throw_at(tab, 32, 7)
@@ -347,7 +347,7 @@ const heights = [240, 320, 480, 481, 800]
 
 test "any window from 320 by 240 fits the controls, and has the desk as large as on a phone" {
   set_time_limit(5m)
-  tab = open_window(320, 640, each(false, true))
+  tab = open_window(320, 640, each(Pointer.mouse, Pointer.finger))
   save_old_marks(tab, [(6, 3)])
   tab.click("Paper 6")
   tab.click("Encore")
@@ -359,7 +359,7 @@ test "any window from 320 by 240 fits the controls, and has the desk as large as
   expect tab.bounding_box(css(".question")).width >= 198.9
   for width in widths {
     for height in heights {
-      screen = window_of(tab, width, height)
+      screen = resize_window(tab, width, height)
       expect_controls_to_fit(tab, screen)
       for at, part in tab.bounding_boxes(parts) {
         expect (width, height, part.width >= on_phone[at].width) == (width, height, true)

@@ -1,13 +1,13 @@
 import test_tabs { BoundingBox, BrowserTab, css, role, wait }
 import ./playing {
-  aim_of, basket_of, has_popup, is_flying, mark_of, open_window, press_on, press_twice,
+  Pointer, aim_of, basket_of, has_popup, is_flying, mark_of, open_window, press_on, press_twice,
   save_old_marks, spells_of, text_of, throw_at, throw_by_keys,
 }
 
 with test_tabs
 
 test "after a double click on Next paper, Space throws and buys no hint" {
-  tab = open_window(1280, 800, false)
+  tab = open_window(1280, 800, :mouse)
   throw_at(tab, 60, 6)
   tab.double_click("Next paper")
   tab.press("up")
@@ -17,10 +17,10 @@ test "after a double click on Next paper, Space throws and buys no hint" {
 }
 
 test "after a double tap on the edge of Encore, Space throws for the encore" {
-  tab = open_window(320, 740, true)
+  tab = open_window(320, 740, :finger)
   throw_at(tab, 60, 6)
   button = tab.bounding_box("Encore")
-  press_twice(tab, BoundingBox { ..button, x: button.x + button.width - 2.0, width: 0.0 }, true)
+  press_twice(tab, BoundingBox { ..button, x: button.x + button.width - 2.0, width: 0.0 }, :finger)
   throw_by_keys(tab)
   expect basket_of(tab) == "5 of 6" and aim_of(tab) == "60° | 6"
   expect text_of(tab, ".paper") == "Elementary Multiplication"
@@ -28,7 +28,7 @@ test "after a double tap on the edge of Encore, Space throws for the encore" {
 
 test "Space throws after a click on Hint, Skip, the sound, the help or a sign, but not after Tab" {
   set_time_limit(120s)
-  tab = open_window(1280, 800, false)
+  tab = open_window(1280, 800, :mouse)
   tab.double_click("Hint, for a star")
   throw_by_keys(tab)
   expect basket_of(tab) == "10 of 5" and aim_of(tab) == "45° | 6"
@@ -70,17 +70,17 @@ fn slider_at(tab: BrowserTab, name: Str) -> Int {
 }
 
 // Paper 6 has been passed, so it has an encore and the diploma, and the honors are listed.
-fn open_with_diploma(by_finger: Bool) -> BrowserTab {
-  tab = open_window(if by_finger { 375 } else { 1280 }, 800, by_finger)
+fn open_with_diploma(pointer: Pointer) -> BrowserTab {
+  tab = open_window(if pointer == :finger { 375 } else { 1280 }, 800, pointer)
   save_old_marks(tab, [(6, 3)])
   tab
 }
 
 test "after a pointer has pressed any button outside the records, once or twice, the keys play" {
   set_time_limit(5m)
-  by_finger = each(false, true)
+  pointer = each(Pointer.mouse, Pointer.finger)
   (paper, is_in_air, is_double) = each((2, false, true), (6, false, false), (6, true, false))
-  tab = open_with_diploma(by_finger)
+  tab = open_with_diploma(pointer)
   tab.click("Paper {paper}")
 
   // The papers' buttons are all alike, and so are the hats', so the first and the last will do.
@@ -90,7 +90,7 @@ test "after a pointer has pressed any button outside the records, once or twice,
     if is_in_air { tab.press("space") }
     tab.focus("Paper 3")
     wait(501ms)
-    if is_double { press_twice(tab, place, by_finger) } else { press_on(tab, place, by_finger) }
+    if is_double { press_twice(tab, place, pointer) } else { press_on(tab, place, pointer) }
     if has_popup(tab) { tab.press("escape") }
     expect_keys_to_play(tab)
   }
@@ -98,8 +98,8 @@ test "after a pointer has pressed any button outside the records, once or twice,
 
 test "if a pointer opens or closes a dialog or a menu, the keys then play" {
   set_time_limit(5m)
-  by_finger = each(false, true)
-  tab = open_with_diploma(by_finger)
+  pointer = each(Pointer.mouse, Pointer.finger)
+  tab = open_with_diploma(pointer)
   tab.click("Paper 6")
   outside = tab.bounding_box(css("h1"))
   for (opener, closer) in [
@@ -112,15 +112,15 @@ test "if a pointer opens or closes a dialog or a menu, the keys then play" {
       if opening == "key" {
         tab.press_in(opener, "enter")
       } else {
-        press_on(tab, tab.bounding_box(opener), by_finger)
+        press_on(tab, tab.bounding_box(opener), pointer)
       }
 
       wait(1s)
       tab.focus(closer)
       match closing {
         "key" => tab.press("enter")
-        "pointer" => press_on(tab, tab.bounding_box(closer), by_finger)
-        else => press_on(tab, BoundingBox { ..outside, x: 2.0, width: 0.0 }, by_finger)
+        "pointer" => press_on(tab, tab.bounding_box(closer), pointer)
+        else => press_on(tab, BoundingBox { ..outside, x: 2.0, width: 0.0 }, pointer)
       }
 
       expect_keys_to_play(tab)
@@ -129,7 +129,7 @@ test "if a pointer opens or closes a dialog or a menu, the keys then play" {
 }
 
 test "a press on Hint that doesn't click it leaves the keys playing too" {
-  tab = open_window(1280, 800, false)
+  tab = open_window(1280, 800, :mouse)
   if each(true, false) {
     tab.right_click("Hint, for a star")
   } else {
@@ -144,7 +144,7 @@ test "a press on Hint that doesn't click it leaves the keys playing too" {
 }
 
 test "a button that the keyboard reaches keeps Space, also when its menu or dialog has closed" {
-  tab = open_window(1280, 800, false)
+  tab = open_window(1280, 800, :mouse)
   tab.click("Hat A")
   tab.press("escape")
   tab.press_in("Hat B", "space")
@@ -159,7 +159,7 @@ test "a button that the keyboard reaches keeps Space, also when its menu or dial
 
 test "a press that opens a paper or buys a hint scrolls a short window down to the stage" {
   set_time_limit(120s)
-  tab = open_window(375, 400, true)
+  tab = open_window(375, 400, :finger)
   save_old_marks(tab, [(6, 3)])
   for (opener, button) in [
     ("", role(:button, "Hint, for a star")),
@@ -179,7 +179,7 @@ test "a press that opens a paper or buys a hint scrolls a short window down to t
 }
 
 test "a heading of the notebook keeps the keys after a click" {
-  tab = open_window(1280, 800, false)
+  tab = open_window(1280, 800, :mouse)
   for angle in [45, 46] { throw_at(tab, angle, 7) }
   tab.click("Notebook")
   tab.click(role(:button, "Angle"))

@@ -2,6 +2,25 @@
 import json
 import test_tabs { BoundingBox, BrowserTab, css, open_blank_tab, wait }
 
+pub type Pointer = mouse | finger
+
+// Opens the page with no sound and few frames, which is quicker. A finger brings a touch screen.
+pub fn open_window(width: Int, height: Int, pointer: Pointer) -> BrowserTab {
+  tab = open_blank_tab()
+  tab.store(:local, "muted", "true")
+  if pointer == :finger { tab.add_touch_screen() }
+  tab.resize(width, height)
+  tab.set_frame_rate(10)
+  tab.visit("/")
+  tab
+}
+
+// Returns the window's new box.
+pub fn resize_window(tab: BrowserTab, width: Int, height: Int) -> BoundingBox {
+  tab.resize(width, height)
+  BoundingBox { x: 0.0, y: 0.0, width: F64(width), height: F64(height) }
+}
+
 pub fn take_aim(tab: BrowserTab, angle: Int, power: Int) {
   tab.type(css("input[aria-label=Angle]"), "{angle}")
   tab.type(css("input[aria-label=Power]"), "{power}")
@@ -27,36 +46,43 @@ pub fn cast_on(tab: BrowserTab, letter: Str, sign: Str) {
   tab.click(css("[role=menu] b", text: sign))
 }
 
+// Clicks or taps a point of an element. The stage's points are in the drawing's units.
+pub fn press_at(tab: BrowserTab, target: Str, x: F64, y: F64, pointer: Pointer) {
+  match pointer {
+    :finger => {
+      tab.finger_down(target, x, y)
+      tab.finger_up()
+    }
+    :mouse => {
+      tab.point_at(target, x, y)
+      tab.pointer_down()
+      tab.pointer_up()
+    }
+  }
+}
+
 // Clicks or taps the middle of a part of the window, whatever is there by now.
-pub fn press_on(tab: BrowserTab, place: BoundingBox, by_finger: Bool) {
+pub fn press_on(tab: BrowserTab, place: BoundingBox, pointer: Pointer) {
   front = css(if tab.count(css("dialog")) > 0 { "dialog" } else { "html" })
   origin = tab.bounding_box(front)
   x = place.x + place.width / 2.0 - origin.x
   y = place.y + place.height / 2.0 - origin.y
-  if by_finger {
-    tab.finger_down(front, x, y)
-    tab.finger_up()
-  } else {
-    tab.point_at(front, x, y)
-    tab.pointer_down()
-    tab.pointer_up()
+  press_at(tab, front, x, y, pointer)
+}
+
+// The browser counts these as two single clicks, where `double_click` makes a double one.
+pub fn press_twice(tab: BrowserTab, place: BoundingBox, pointer: Pointer, gap: Duration = 200ms) {
+  press_on(tab, place, pointer)
+  wait(gap)
+  press_on(tab, place, pointer)
+}
+
+// A double click or a double tap.
+pub fn double_press(tab: BrowserTab, target: Str, pointer: Pointer, gap: Duration = 200ms) {
+  match pointer {
+    :finger => press_twice(tab, tab.bounding_box(target), :finger, gap: gap)
+    :mouse => tab.double_click(target)
   }
-}
-
-pub fn open_window(width: Int, height: Int, by_finger: Bool) -> BrowserTab {
-  tab = open_blank_tab()
-  tab.store(:local, "muted", "true")
-  if by_finger { tab.add_touch_screen() }
-  tab.resize(width, height)
-  tab.set_frame_rate(10)
-  tab.visit("/")
-  tab
-}
-
-pub fn press_twice(tab: BrowserTab, place: BoundingBox, by_finger: Bool) {
-  press_on(tab, place, by_finger)
-  wait(200ms)
-  press_on(tab, place, by_finger)
 }
 
 // The hats that the stage marks as under a spell, as in "E pair, F +1".
@@ -133,10 +159,4 @@ pub fn is_within(inner: BoundingBox, outer: BoundingBox) -> Bool {
     and inner.x + inner.width <= outer.x + outer.width
     and outer.y <= inner.y
     and inner.y + inner.height <= outer.y + outer.height
-}
-
-// Resizes the window, and returns its box.
-pub fn window_of(tab: BrowserTab, width: Int, height: Int) -> BoundingBox {
-  tab.resize(width, height)
-  BoundingBox { x: 0.0, y: 0.0, width: F64(width), height: F64(height) }
 }

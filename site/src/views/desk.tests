@@ -1,7 +1,7 @@
 import test_tabs { BoundingBox, BrowserTab, css, open_tab, role, wait }
 import ../playing {
-  aim_of, basket_of, cast_on, is_flying, is_within, mark_of, marks_of, notebook_of, spells_of,
-  take_aim, text_of, throw_at, throw_by_keys, window_of,
+  aim_of, basket_of, cast_on, is_flying, is_within, mark_of, marks_of, notebook_of, resize_window,
+  spells_of, take_aim, text_of, throw_at, throw_by_keys,
 }
 
 with test_tabs
@@ -205,7 +205,7 @@ test "on a phone, the encore's button shows whole, and the stage stays put" {
   set_time_limit(120s)
   (width, height) = each((320, 740), (844, 390))
   tab = open_tab("/")
-  screen = window_of(tab, width, height)
+  screen = resize_window(tab, width, height)
   tab.click("Paper 5")
   stage = tab.bounding_box(css("#stage"))
   for (angle, power, total) in [(57, 6, 24), (38, 3, 25), (36, 6, 26)] {
@@ -223,7 +223,7 @@ test "on any phone, an encore or the lack of one fits beside the diploma's butto
   set_time_limit(120s)
   (width, height) = each((320, 740), (390, 844), (568, 320), (844, 390))
   tab = open_tab("/")
-  screen = window_of(tab, width, height)
+  screen = resize_window(tab, width, height)
   tab.click("Paper 6")
   throw_at(tab, 32, 7)
   for (angle, power) in [(68, 5), (29, 5), (28, 9)] {

@@ -1,6 +1,7 @@
 import test_tabs { BrowserTab, css, open_tab, role, wait }
 import ../playing {
-  aim_of, basket_of, cast_on, is_flying, save_old_marks, take_aim, text_of, throw_at,
+  Pointer, aim_of, basket_of, cast_on, is_flying, press_on, save_old_marks, take_aim, text_of,
+  throw_at,
 }
 import ../rules/aim { every_aim }
 import ../rules/cascade { throw }
@@ -140,7 +141,7 @@ fn open_sheet(tab: BrowserTab) -> Text { text_of(tab, "[role=tab][aria-selected=
 
 test "after a click or a tap on any tab, wherever the focus was, every key plays" {
   set_time_limit(120s)
-  by_finger = each(false, true)
+  pointer = each(Pointer.mouse, Pointer.finger)
   tab = open_tab("/")
   tab.click("Turn sound off")
   tab.resize(360, 640)
@@ -152,7 +153,7 @@ test "after a click or a tap on any tab, wherever the focus was, every key plays
       // The stage is now out of view, and the page mustn't jump to it.
       tab.scroll_by(css(".controls"), 0.0, 2000.0)
       place = tab.bounding_box(title)
-      if by_finger { tab.tap(title) } else { tab.click(title) }
+      press_on(tab, place, pointer)
       for key in ["up", "up", "down", "left", "left", "right", "space"] { tab.press(key) }
       expect aim_of(tab) == "46° | 6" and is_flying(tab)
       expect open_sheet(tab) == title and tab.bounding_box(title) == place

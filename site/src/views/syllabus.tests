@@ -1,7 +1,7 @@
 import test_tabs { BrowserTab, css, open_blank_tab, open_tab, role, wait }
 import ../playing {
-  aim_of, basket_of, is_flying, is_within, mark_of, marks_of, notebook_of, save_old_marks, starred,
-  take_aim, text_of, throw_at, window_of,
+  aim_of, basket_of, is_flying, is_within, mark_of, marks_of, notebook_of, resize_window,
+  save_old_marks, starred, take_aim, text_of, throw_at,
 }
 
 with test_tabs
@@ -71,7 +71,7 @@ test "the honors on offer are those passed and the next, and any can be chosen, 
   set_time_limit(120s)
   (passed, width, height) = each((0, 1280, 800), (3, 1280, 800), (40, 320, 568), (40, 844, 390))
   tab = open_with_honors(passed)
-  screen = window_of(tab, width, height)
+  screen = resize_window(tab, width, height)
   var listed: List<Text> = ["Honors Problem {passed + 1} ☆☆☆"]
   for number in reverse 1..=passed {
     listed.push("Honors Problem {number} {starred(number % 3 + 1)}")

@@ -1,7 +1,7 @@
 import test_tabs { BrowserTab, css, open_tab, role, wait }
 import ../playing {
-  aim_of, basket_of, cast_on, is_flying, letter_of, mark_of, notebook_of, save_as_before_spells,
-  spells_of, text_of, throw_at, throw_by_keys,
+  Pointer, aim_of, basket_of, cast_on, double_press, is_flying, letter_of, mark_of, notebook_of,
+  press_at, press_on, save_as_before_spells, spells_of, text_of, throw_at, throw_by_keys,
 }
 
 with test_tabs
@@ -160,14 +160,9 @@ test "spells are cast by keyboard alone, on a paper that was saved before there 
   expect notebook_of(tab) == ["1 45° 7 8", "2 45° 7 E pair F pair 7"]
 }
 
-fn press(tab: BrowserTab, target: Str, by_finger: Bool) {
-  wait(1s)
-  if by_finger { tab.tap(target) } else { tab.click(target) }
-}
-
 test "after a pointer casts, lifts or is refused, the page stays put and every key plays" {
   set_time_limit(120s)
-  by_finger = each(false, true)
+  pointer = each(Pointer.mouse, Pointer.finger)
   tab = open_tab("/")
   tab.click("Turn sound off")
   tab.resize(360, 640)
@@ -177,8 +172,13 @@ test "after a pointer casts, lifts or is refused, the page stays put and every k
     ("Hat A", "A pair"), ("Hat B", "A pair, B pair"), ("Hat C", "A pair, B pair"),
     ("Lift all spells", ""),
   ] {
-    press(tab, button, by_finger)
-    if button.starts_with("Hat") { press(tab, "pair pairing hat", by_finger) }
+    wait(1s)
+    press_on(tab, tab.bounding_box(button), pointer)
+    if button.starts_with("Hat") {
+      wait(1s)
+      press_on(tab, tab.bounding_box("pair pairing hat"), pointer)
+    }
+
     expect spells_of(tab) == spells and not is_flying(tab)
     for key in ["up", "left", "space"] { tab.press(key) }
     expect aim_of(tab) == "46° | 6" and is_flying(tab)
@@ -189,7 +189,7 @@ test "after a pointer casts, lifts or is refused, the page stays put and every k
 
 test "whatever lies under a sign, a double press on it only casts" {
   set_time_limit(120s)
-  by_finger = each(false, true)
+  pointer = each(Pointer.mouse, Pointer.finger)
   (width, height) = each((1280, 800), (844, 390))
   tab = open_tab("/")
   tab.resize(width, height)
@@ -200,17 +200,8 @@ test "whatever lies under a sign, a double press on it only casts" {
       tab.click("Hat {letter}")
       wait(1s)
       item = css("[role=menu] b", text: sign)
-      place = tab.bounding_box(item)
-      if place.overlaps(tab.bounding_box("Spring!")) { covers_spring = true }
-      if by_finger {
-        for _ in 0..2 {
-          tab.finger_down(css("html"), place.x + place.width / 2.0, place.y + place.height / 2.0)
-          tab.finger_up()
-        }
-      } else {
-        tab.double_click(item)
-      }
-
+      if tab.bounding_box(item).overlaps(tab.bounding_box("Spring!")) { covers_spring = true }
+      double_press(tab, item, pointer, gap: 0ms)
       expect text_of(tab, "[aria-label='Hat {letter}'] span") == sign
       expect aim_of(tab) == "45° | 7" and not is_flying(tab)
       expect mark_of(tab) == "Throw 1, for ★★★"
@@ -223,8 +214,7 @@ test "whatever lies under a sign, a double press on it only casts" {
 
 test "a press on a hat only aims" {
   tab = open_tab("/")
-  tab.finger_down(css("#stage"), 269.0, 325.0)
-  tab.finger_up()
+  press_at(tab, css("#stage"), 269.0, 325.0, :finger)
   expect aim_of(tab) == "58° | 6" and not is_flying(tab)
   expect spells_of(tab) == "" and tab.count(role(:menu)) == 0
 }
