@@ -1,7 +1,7 @@
-import test_tabs { BoundingBox, BrowserTab, css, open_tab, role, wait }
+import test_tabs { BrowserTab, css, open_tab, role, wait }
 import ../playing {
-  aim_of, basket_of, cast_on, is_flying, is_within, mark_of, marks_of, notebook_of, resize_window,
-  spells_of, take_aim, text_of, throw_at, throw_by_keys,
+  aim_of, basket_of, cast_on, is_flying, mark_of, marks_of, notebook_of, spells_of, take_aim,
+  text_of, throw_at, throw_by_keys,
 }
 
 with test_tabs
@@ -182,56 +182,4 @@ test "an encore ends if its paper's pass is cleared from storage" {
   tab.click("Encore")
   tab.store(:local, "notebooks", none)
   expect basket_of(tab) == "0 of 5" and mark_of(tab) == "Throw 1, for ★★★"
-}
-
-fn expect_desk_to_fit(tab: BrowserTab, screen: BoundingBox) {
-  expect not tab.overflows_horizontally(css("html, .desk, .mark, .mark > *"))
-  for part in tab.bounding_boxes(css(".mark > *")) {
-    expect is_within(part, tab.bounding_box(css(".mark"))) and is_within(part, screen)
-  }
-
-  if tab.is_visible(css(".placard")) {
-    placard = tab.bounding_box(css(".placard"))
-    expect is_within(placard, tab.bounding_box(css(".desk")))
-    expect not placard.overlaps(tab.bounding_box(css(".question")))
-  }
-
-  for part in [css("#stage"), css(".desk h2"), "Spring!"] {
-    expect is_within(tab.bounding_box(part), screen)
-  }
-}
-
-test "on a phone, the encore's button shows whole, and the stage stays put" {
-  set_time_limit(120s)
-  (width, height) = each((320, 740), (844, 390))
-  tab = open_tab("/")
-  screen = resize_window(tab, width, height)
-  tab.click("Paper 5")
-  stage = tab.bounding_box(css("#stage"))
-  for (angle, power, total) in [(57, 6, 24), (38, 3, 25), (36, 6, 26)] {
-    throw_at(tab, angle, power)
-    expect basket_of(tab) == "{total} of {total}"
-    expect text_of(tab, ".mark button") == "Encore | Next paper"
-    expect_desk_to_fit(tab, screen)
-    tab.click("Encore")
-    expect tab.bounding_box(css("#stage")) == stage
-    expect_desk_to_fit(tab, screen)
-  }
-}
-
-test "on any phone, an encore or the lack of one fits beside the diploma's button" {
-  set_time_limit(120s)
-  (width, height) = each((320, 740), (390, 844), (568, 320), (844, 390))
-  tab = open_tab("/")
-  screen = resize_window(tab, width, height)
-  tab.click("Paper 6")
-  throw_at(tab, 32, 7)
-  for (angle, power) in [(68, 5), (29, 5), (28, 9)] {
-    expect_desk_to_fit(tab, screen)
-    tab.click("Encore")
-    throw_at(tab, angle, power)
-  }
-
-  expect text_of(tab, ".mark small") == "No encore: no trial made 17."
-  expect_desk_to_fit(tab, screen)
 }

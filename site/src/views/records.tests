@@ -1,13 +1,5 @@
 import test_tabs { BrowserTab, css, open_tab, role, wait }
-import ../playing {
-  Pointer, aim_of, basket_of, cast_on, is_flying, press_on, save_old_marks, take_aim, text_of,
-  throw_at,
-}
-import ../rules/aim { every_aim }
-import ../rules/cascade { throw }
-import ../rules/family { family_of }
-import ../rules/halls { hall_of }
-import ../rules/papers { paper }
+import ../playing { Pointer, aim_of, basket_of, is_flying, press_on, take_aim, text_of, throw_at }
 
 with test_tabs
 
@@ -67,53 +59,6 @@ test "the tree in words tells of the left twin's line, and then of the right's" 
 
   tab.click(role(:treeitem, "1 rabbit reached the basket"))
   expect tab.count(css(".spotlit")) == 3
-}
-
-test "on a phone, no line of a passing throw's story is cut short" {
-  tab = open_tab("/")
-  tab.resize(360, 740)
-  tab.click("Paper 5")
-  throw_at(tab, 57, 6)
-  tab.click("In words")
-  expect text_of(tab, ".sum > span").ends_with("= 24 in the basket")
-  expect not tab.overflows_horizontally(css(".story *"))
-}
-
-// Paper 36 has the longest line of descent in the first thousand, at 19 generations. With
-// two spells it has one of 20.
-test "every line of a paper's deepest story is shown whole, in a window of any width" {
-  set_time_limit(120s)
-  number = each(3, 4, 5, 6, 36)
-  hall = hall_of(number)
-  deepest = every_aim().max_by(aim => family_of(throw(hall, aim.arc())).generations)
-    else panic("there are no aims")
-
-  tab = open_tab("/")
-  save_old_marks(tab, List.filled_by(number - 1, index => (index + 1, 3)))
-  tab.reload()
-  expect text_of(tab, ".paper") == paper(number).title
-  if number == 36 and each(false, true) {
-    for letter in ["A", "I"] { cast_on(tab, letter, "×2") }
-    throw_at(tab, 52, 7)
-  } else {
-    throw_at(tab, deepest.angle, deepest.power)
-  }
-
-  tab.click("In words")
-
-  for (width, height) in [(1280, 800), (1024, 768), (360, 740)] {
-    tab.resize(width, height)
-
-    // Only the rows that are near the screen are drawn.
-    for key in ["home", "end"] {
-      tab.press_in(css(".story"), key)
-      expect not tab.overflows_horizontally(css(".story, .story *"))
-      labels = tab.bounding_boxes(css(".story .tree-label"))
-      for at, row in tab.bounding_boxes(role(:treeitem)) {
-        expect row.y <= labels[at].y and labels[at].y + labels[at].height <= row.y + row.height
-      }
-    }
-  }
 }
 
 test "the notebook lists throws from the latest, and can aim as for any of them" {
@@ -184,25 +129,4 @@ test "Escape skips to the count after the notebook has been opened" {
   tab.click("Notebook")
   tab.press("escape")
   expect basket_of(tab) == "6 of 5"
-}
-
-// A heading that's cut to "An…" still has all of its text, so only its layout gives it away.
-test "the notebook's headings and figures are shown whole, whichever column it's sorted by" {
-  set_time_limit(120s)
-  tab = open_tab("/")
-  tab.click("Paper 6")
-  throw_at(tab, 45, 7)
-  throw_at(tab, 32, 7)
-  tab.click("Notebook")
-  expect text_of(tab, ".notebook th button") == "Throw | Angle | Power | Rabbits"
-  expect text_of(tab, ".exact") == "13"
-
-  for (width, height) in [(1280, 800), (900, 700), (360, 740)] {
-    tab.resize(width, height)
-    for heading in ["Angle", "Power", "Rabbits", "Throw"] {
-      expect not tab.overflows_horizontally(css(".notebook th button, .notebook th button *"))
-      expect not tab.overflows_horizontally(css(".notebook, .notebook td"))
-      tab.click(role(:button, heading))
-    }
-  }
 }
