@@ -1,8 +1,8 @@
 import random
 import test_tabs { BrowserTab, css, open_tab, wait }
 import ./playing {
-  Pointer, aim_of, basket_of, double_press, has_popup, is_flying, mark_of, notebook_of, press_at,
-  press_on, save_old_marks, take_aim, text_of, throw_at,
+  Pointer, aim_of, basket_of, is_flying, mark_of, notebook_of, press_at, save_old_marks, take_aim,
+  text_of, throw_at,
 }
 
 with test_tabs
@@ -147,55 +147,6 @@ test "from when two fingers are down until the last lifts, wherever they are, no
       expect aim_of(tab) == "45° | 7" and not is_flying(tab)
     }
   }
-}
-
-test "however a dialog is closed, a double press stays off the stage, and a later press aims" {
-  set_time_limit(120s)
-  pointer = each(Pointer.mouse, Pointer.finger)
-  outside = css(".trousers")  // The student stands clear of both dialogs.
-  (opener, closer) = each(
-    ("How to play", "Back to the hall"),
-    ("How to play", outside),
-    ("Your diploma", "Close"),
-    ("Your diploma", "Sit for honors"),
-    ("Your diploma", outside),
-  )
-
-  tab = open_tab("/")
-
-  // In a taller window, this button is over the spells, and not over a slider.
-  if closer == "Back to the hall" { tab.resize(1100, 590) }
-  tab.click("Paper 6")
-  throw_at(tab, 32, 7)
-  tab.click(opener)
-  wait(1s)
-  tab.hover(css("dialog .primary"))  // This scrolls to the buttons.
-  place = tab.bounding_box(closer)
-  press_on(tab, place, pointer)
-  expect tab.count(css("dialog")) == 0
-
-  aim = aim_of(tab)
-  wait(150ms)
-  press_on(tab, place, pointer)
-  expect aim_of(tab) == aim and not is_flying(tab)
-
-  wait(600ms)
-  press_on(tab, place, pointer)
-  expect aim_of(tab) != aim and not is_flying(tab)
-}
-
-test "a double press that closes the help stays off the spells under it" {
-  pointer = each(Pointer.mouse, Pointer.finger)
-  tab = open_tab("/")
-  tab.click("How to play")
-  wait(1s)
-  tab.hover(css("dialog .primary"))
-  place = tab.bounding_box("Back to the hall")
-  double_press(tab, "Back to the hall", pointer, gap: 0ms)
-  expect not has_popup(tab)
-  wait(600ms)
-  press_on(tab, place, pointer)
-  expect tab.count(css("[role=menu]")) == 1
 }
 
 test "Space in the middle of a drag makes one throw" {

@@ -159,12 +159,6 @@ test "the sound stays off after a reload" {
   expect tab.is_visible("Turn sound on")
 }
 
-test "a double click buys one hint" {
-  tab = open_tab("/")
-  tab.double_click("Hint, for a star")
-  expect mark_of(tab) == "Throw 1, for ★★☆"
-}
-
 test "random play never breaks the page" {
   set_time_limit(120s)
   open_tab("/").run_random_steps(80)

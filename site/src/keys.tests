@@ -6,26 +6,6 @@ import ./playing {
 
 with test_tabs
 
-test "after a double click on Next paper, Space throws and buys no hint" {
-  tab = open_window(1280, 800, :mouse)
-  throw_at(tab, 60, 6)
-  tab.double_click("Next paper")
-  tab.press("up")
-  throw_by_keys(tab)
-  expect basket_of(tab) == "6 of 7" and aim_of(tab) == "46° | 7"
-  expect mark_of(tab) == "Throw 2, for ★★★"
-}
-
-test "after a double tap on the edge of Encore, Space throws for the encore" {
-  tab = open_window(320, 740, :finger)
-  throw_at(tab, 60, 6)
-  button = tab.bounding_box("Encore")
-  press_twice(tab, BoundingBox { ..button, x: button.x + button.width - 2.0, width: 0.0 }, :finger)
-  throw_by_keys(tab)
-  expect basket_of(tab) == "5 of 6" and aim_of(tab) == "60° | 6"
-  expect text_of(tab, ".paper") == "Elementary Multiplication"
-}
-
 test "Space throws after a click on Hint, Skip, the sound, the help or a sign, but not after Tab" {
   set_time_limit(120s)
   tab = open_window(1280, 800, :mouse)

@@ -15,6 +15,15 @@ pub fn open_window(width: Int, height: Int, pointer: Pointer) -> BrowserTab {
   tab
 }
 
+// The course has three stars a paper, and the honors problems have two, three, one, two and so on.
+pub fn open_with_honors(passed: Int) -> BrowserTab {
+  marks = List.filled_by(6 + passed, at => (at + 1, if at < 6 { 3 } else { (at - 5) % 3 + 1 }))
+  tab = open_blank_tab()
+  save_old_marks(tab, marks)
+  tab.visit("/")
+  tab
+}
+
 // Returns the window's new box.
 pub fn resize_window(tab: BrowserTab, width: Int, height: Int) -> BoundingBox {
   tab.resize(width, height)

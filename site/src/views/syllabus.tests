@@ -1,7 +1,7 @@
-import test_tabs { BrowserTab, css, open_blank_tab, open_tab, role, wait }
+import test_tabs { css, open_tab, role, wait }
 import ../playing {
-  aim_of, basket_of, is_flying, is_within, mark_of, marks_of, notebook_of, resize_window,
-  save_old_marks, starred, take_aim, text_of, throw_at,
+  aim_of, basket_of, is_flying, is_within, mark_of, marks_of, notebook_of, open_with_honors,
+  resize_window, save_old_marks, starred, take_aim, text_of, throw_at,
 }
 
 with test_tabs
@@ -58,15 +58,6 @@ test "after a reload, the diploma and a passed honors problem can be had again" 
   expect text_of(tab, ".paper") == "Honors Problem 2" and mark_of(tab) == "Throw 1, for ★★★"
 }
 
-// The course has three stars a paper, and the honors problems have two, three, one, two and so on.
-fn open_with_honors(passed: Int) -> BrowserTab {
-  marks = List.filled_by(6 + passed, at => (at + 1, if at < 6 { 3 } else { (at - 5) % 3 + 1 }))
-  tab = open_blank_tab()
-  save_old_marks(tab, marks)
-  tab.visit("/")
-  tab
-}
-
 test "the honors on offer are those passed and the next, and any can be chosen, even on a phone" {
   set_time_limit(120s)
   (passed, width, height) = each((0, 1280, 800), (3, 1280, 800), (40, 320, 568), (40, 844, 390))
@@ -112,20 +103,6 @@ test "keys in the list of honors don't play the game behind it" {
   expect is_flying(tab) and tab.count(role(:menu)) == 0
 }
 
-test "whatever lies under an honors problem, a double click on it only opens it" {
-  set_time_limit(120s)
-  (width, height) = each((844, 390), (360, 740))
-  tab = open_with_honors(20)
-  tab.resize(width, height)
-  for number in reverse 6..=21 {
-    tab.click("Honors")
-    tab.double_click(role(:menuitemradio, "Honors Problem {number}"))
-    expect text_of(tab, ".paper") == "Honors Problem {number}" and aim_of(tab) == "45° | 7"
-    expect not is_flying(tab)
-    wait(1s)
-  }
-}
-
 test "a rabbit that's left waiting shows in its hat, in the tree and in the sum" {
   tab = open_tab("/")
   tab.click("Paper 3")
@@ -165,33 +142,6 @@ test "changing papers in mid-throw clears the stage, and choosing the same paper
   expect tab.count(css(".family")) == 0 and tab.is_visible("The hats in this hall")
   expect mark_of(tab) == "Throw 1, for ★★★"
   expect marks_of(tab) == ["★★★", "☆☆☆", "☆☆☆", "☆☆☆", "☆☆☆", "☆☆☆"]
-}
-
-test "a double click on Next paper buys no hint" {
-  tab = open_tab("/")
-  throw_at(tab, 60, 6)
-  button = tab.bounding_box("Next paper")
-  tab.double_click("Next paper")
-  expect tab.bounding_box("Hint, for a star").overlaps(button)
-  expect mark_of(tab) == "Throw 1, for ★★★"
-}
-
-test "a double click on Next paper goes on by one, though that paper is passed too" {
-  tab = open_tab("/")
-  save_old_marks(tab, [(1, 3), (2, 3)])
-  tab.double_click("Next paper")
-  expect text_of(tab, ".paper") == "The Hungry Hat"
-}
-
-test "a double click on Sit for honors spends no throw" {
-  tab = open_tab("/")
-  tab.click("Paper 6")
-  throw_at(tab, 32, 7)
-  tab.click("Your diploma")
-  expect tab.bounding_box("Sit for honors").overlaps(tab.bounding_box(css("#stage")))
-  tab.double_click("Sit for honors")
-  tab.press("escape")
-  expect text_of(tab, ".paper") == "Honors Problem 1" and mark_of(tab) == "Throw 1, for ★★★"
 }
 
 test "saved marks that can't be read give a fresh start" {

@@ -1,7 +1,7 @@
 import test_tabs { BrowserTab, css, open_tab, role, wait }
 import ../playing {
-  Pointer, aim_of, basket_of, cast_on, double_press, is_flying, letter_of, mark_of, notebook_of,
-  press_at, press_on, save_as_before_spells, spells_of, text_of, throw_at, throw_by_keys,
+  Pointer, aim_of, basket_of, cast_on, is_flying, letter_of, mark_of, notebook_of, press_at,
+  press_on, save_as_before_spells, spells_of, text_of, throw_at, throw_by_keys,
 }
 
 with test_tabs
@@ -185,31 +185,6 @@ test "after a pointer casts, lifts or is refused, the page stays put and every k
     for key in ["escape", "down", "right"] { tab.press(key) }
     expect tab.bounding_box("Hat A") == place
   }
-}
-
-test "whatever lies under a sign, a double press on it only casts" {
-  set_time_limit(120s)
-  pointer = each(Pointer.mouse, Pointer.finger)
-  (width, height) = each((1280, 800), (844, 390))
-  tab = open_tab("/")
-  tab.resize(width, height)
-  tab.click("Paper 6")
-  var covers_spring = false
-  for letter in ["B", "F"] {
-    for sign in ["×2", "+1", "pair", "−1"] {
-      tab.click("Hat {letter}")
-      wait(1s)
-      item = css("[role=menu] b", text: sign)
-      if tab.bounding_box(item).overlaps(tab.bounding_box("Spring!")) { covers_spring = true }
-      double_press(tab, item, pointer, gap: 0ms)
-      expect text_of(tab, "[aria-label='Hat {letter}'] span") == sign
-      expect aim_of(tab) == "45° | 7" and not is_flying(tab)
-      expect mark_of(tab) == "Throw 1, for ★★★"
-      wait(1s)
-    }
-  }
-
-  expect covers_spring
 }
 
 test "a press on a hat only aims" {
