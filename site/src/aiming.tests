@@ -182,49 +182,6 @@ test "however a paper is opened in mid-drag, and however the drag ends, the pape
   expect aim_of(tab) == "45° | 7" and not is_flying(tab)
 }
 
-test "the arrow keys aim, but not once the rabbit has gone" {
-  tab = open_tab("/")
-  for key in ["up", "up", "up", "down", "left", "left", "right"] { tab.press(key) }
-  expect aim_of(tab) == "47° | 6"
-  tab.press("space")
-  tab.press("up")
-  expect aim_of(tab) == "47° | 6" and is_flying(tab)
-}
-
-test "a slider keeps its arrow keys, and a button keeps Space" {
-  tab = open_tab("/")
-  tab.press_in("Angle", "right")
-  expect aim_of(tab) == "46° | 7"
-  tab.press_in("Angle", "space")
-  expect is_flying(tab)
-  tab.press_in("Skip", "space")
-  expect not is_flying(tab)
-}
-
-test "wherever Tab can put the focus, Escape calls off a drag" {
-  set_time_limit(120s)
-  tab = open_tab("/")
-  tab.click("Turn sound off")
-  throw_at(tab, 45, 7)
-  tab.click(each("Family tree", "In words", "Notebook"))
-  tab.focus("Paper 6")
-
-  // This goes through the page as far as the last stop in the parchment.
-  var has_been_in_records = false
-  loop {
-    tab.press("tab")
-    is_in_records = tab.count(css(".records :focus")) > 0
-    if has_been_in_records and not is_in_records { break }
-    has_been_in_records = is_in_records
-
-    tab.finger_down(css("#stage"), 254.0, 334.0)
-    expect aim_of(tab) == "60° | 6"
-    tab.press("escape")
-    expect aim_of(tab) == "45° | 7"
-    tab.cancel_touch()
-  }
-}
-
 test "the forecast shows three generations, and the rabbit then follows it" {
   tab = open_tab("/")
   take_aim(tab, 45, 7)

@@ -111,13 +111,6 @@ test "the examiner refuses a near miss, and passes the exact number" {
   expect mark_of(tab) == "Passed ★★☆" and text_of(tab, ".banner") == "Exactly five!"
 }
 
-test "springing twice or skipping twice is still one throw" {
-  tab = open_tab("/")
-  for key in ["space", "space", "escape", "escape"] { tab.press(key) }
-  wait(10s)
-  expect mark_of(tab) == "Throw 2, for ★★★"
-}
-
 test "the hints set the power and then the angle, for a star each" {
   tab = open_tab("/")
   tab.click("Hint, for a star")

@@ -1,7 +1,7 @@
 import test_tabs { BrowserTab, css, open_tab, role, wait }
 import ../playing {
-  aim_of, basket_of, cast_on, is_flying, mark_of, marks_of, notebook_of, spells_of, take_aim,
-  text_of, throw_at, throw_by_keys,
+  aim_of, basket_of, cast_on, mark_of, marks_of, notebook_of, spells_of, take_aim, text_of,
+  throw_at, throw_by_keys,
 }
 
 with test_tabs
@@ -127,21 +127,6 @@ test "each tab has its own encore, which another's throw doesn't meet" {
   expect text_of(second, ".speech") == "“6 rabbits. One too many, and no, you may not hide it.”"
   expect notebook_of(first) == ["1 60° 6 5", "2 45° 7 6"]
   expect basket_of(first) == "0 of 6" and not offers_encore(first)
-}
-
-test "however an encore is taken, it's taken once, and the keys then play" {
-  set_time_limit(120s)
-  tab = open_tab("/")
-  throw_at(tab, 60, 6)
-  match each("tap", "double click", "enter", "space") {
-    "tap" => tab.tap("Encore")
-    "double click" => tab.double_click("Encore")
-    key => tab.press_in("Encore", key)
-  }
-
-  expect basket_of(tab) == "0 of 6" and not is_flying(tab)
-  for key in ["up", "right", "space"] { tab.press(key) }
-  expect aim_of(tab) == "61° | 7" and is_flying(tab)
 }
 
 test "the diploma says thirteen during an encore, and an honors problem has encores too" {

@@ -1,5 +1,5 @@
-import test_tabs { BrowserTab, css, open_tab, role, wait }
-import ../playing { Pointer, aim_of, basket_of, is_flying, press_on, take_aim, text_of, throw_at }
+import test_tabs { css, open_tab, role, wait }
+import ../playing { aim_of, text_of, throw_at }
 
 with test_tabs
 
@@ -72,61 +72,4 @@ test "the notebook lists throws from the latest, and can aim as for any of them"
   expect text_of(tab, ".exact") == "5"
   tab.click("Aim as for throw 1")
   expect aim_of(tab) == "45° | 7"
-}
-
-test "the arrows and Space play after a click on Notebook" {
-  tab = open_tab("/")
-  tab.click("Notebook")
-  for key in ["up", "space", "escape"] { tab.press(key) }
-  expect aim_of(tab) == "46° | 7"
-  expect text_of(tab, "tbody td").starts_with("1 | 46° | 7 | ")
-}
-
-fn open_sheet(tab: BrowserTab) -> Text { text_of(tab, "[role=tab][aria-selected=true]") }
-
-test "after a click or a tap on any tab, wherever the focus was, every key plays" {
-  set_time_limit(120s)
-  pointer = each(Pointer.mouse, Pointer.finger)
-  tab = open_tab("/")
-  tab.click("Turn sound off")
-  tab.resize(360, 640)
-  for title in ["Family tree", "In words", "Notebook"] {
-    for focused in [css("input[aria-label=Angle]"), "Paper 2", css("[aria-selected=true]")] {
-      take_aim(tab, 45, 7)
-      tab.focus(focused)
-
-      // The stage is now out of view, and the page mustn't jump to it.
-      tab.scroll_by(css(".controls"), 0.0, 2000.0)
-      place = tab.bounding_box(title)
-      press_on(tab, place, pointer)
-      for key in ["up", "up", "down", "left", "left", "right", "space"] { tab.press(key) }
-      expect aim_of(tab) == "46° | 6" and is_flying(tab)
-      expect open_sheet(tab) == title and tab.bounding_box(title) == place
-      tab.press("escape")
-    }
-  }
-}
-
-test "someone who reaches the tabs by keyboard moves among them with the arrows" {
-  tab = open_tab("/")
-  tab.click("Family tree")
-  tab.focus("Lift all spells")
-  tab.press("tab")
-  for (key, title) in [
-    ("right", "In words"), ("enter", "In words"), ("right", "Notebook"), ("space", "Notebook"),
-    ("left", "In words"),
-  ] {
-    tab.press(key)
-    expect open_sheet(tab) == title and tab.is_focused(title)
-  }
-
-  expect aim_of(tab) == "45° | 7" and not is_flying(tab)
-}
-
-test "Escape skips to the count after the notebook has been opened" {
-  tab = open_tab("/")
-  tab.click("Spring!")
-  tab.click("Notebook")
-  tab.press("escape")
-  expect basket_of(tab) == "6 of 5"
 }

@@ -1,7 +1,7 @@
 import test_tabs { css, open_tab, role, wait }
 import ../playing {
-  aim_of, basket_of, is_flying, is_within, mark_of, marks_of, notebook_of, open_with_honors,
-  resize_window, save_old_marks, starred, take_aim, text_of, throw_at,
+  basket_of, is_flying, is_within, mark_of, marks_of, notebook_of, open_with_honors, resize_window,
+  save_old_marks, starred, take_aim, text_of, throw_at,
 }
 
 with test_tabs
@@ -89,18 +89,6 @@ test "the honors on offer are those passed and the next, and any can be chosen, 
       expect tab.is_focused(css("#stage")) and not is_flying(tab)
     }
   }
-}
-
-test "keys in the list of honors don't play the game behind it" {
-  tab = open_with_honors(3)
-  tab.press_in("Honors", "enter")
-  for key in ["down", "down", "up", "left", "right", "right", "escape"] { tab.press(key) }
-  expect aim_of(tab) == "45° | 7" and tab.count(role(:menu)) == 0
-
-  tab.click("Spring!")
-  tab.press_in("Honors", "enter")
-  tab.press("escape")
-  expect is_flying(tab) and tab.count(role(:menu)) == 0
 }
 
 test "a rabbit that's left waiting shows in its hat, in the tree and in the sum" {

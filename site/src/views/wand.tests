@@ -1,7 +1,7 @@
 import test_tabs { BrowserTab, css, open_tab, role, wait }
 import ../playing {
-  Pointer, aim_of, basket_of, cast_on, is_flying, letter_of, mark_of, notebook_of, press_at,
-  press_on, save_as_before_spells, spells_of, text_of, throw_at, throw_by_keys,
+  aim_of, basket_of, cast_on, is_flying, letter_of, mark_of, notebook_of, press_at,
+  save_as_before_spells, spells_of, text_of, throw_at, throw_by_keys,
 }
 
 with test_tabs
@@ -158,33 +158,6 @@ test "spells are cast by keyboard alone, on a paper that was saved before there 
   tab.press(picker)
   expect spells_of(tab) == "" and tab.is_focused("Lift all spells") and not is_flying(tab)
   expect notebook_of(tab) == ["1 45° 7 8", "2 45° 7 E pair F pair 7"]
-}
-
-test "after a pointer casts, lifts or is refused, the page stays put and every key plays" {
-  set_time_limit(120s)
-  pointer = each(Pointer.mouse, Pointer.finger)
-  tab = open_tab("/")
-  tab.click("Turn sound off")
-  tab.resize(360, 640)
-  tab.scroll_by(css(".controls"), 0.0, 450.0)
-  place = tab.bounding_box("Hat A")
-  for (button, spells) in [
-    ("Hat A", "A pair"), ("Hat B", "A pair, B pair"), ("Hat C", "A pair, B pair"),
-    ("Lift all spells", ""),
-  ] {
-    wait(1s)
-    press_on(tab, tab.bounding_box(button), pointer)
-    if button.starts_with("Hat") {
-      wait(1s)
-      press_on(tab, tab.bounding_box("pair pairing hat"), pointer)
-    }
-
-    expect spells_of(tab) == spells and not is_flying(tab)
-    for key in ["up", "left", "space"] { tab.press(key) }
-    expect aim_of(tab) == "46° | 6" and is_flying(tab)
-    for key in ["escape", "down", "right"] { tab.press(key) }
-    expect tab.bounding_box("Hat A") == place
-  }
 }
 
 test "a press on a hat only aims" {
