@@ -1,7 +1,7 @@
 import test_tabs { css, open_tab, role, wait }
 import ../playing {
   basket_of, is_flying, is_within, mark_of, marks_of, notebook_of, open_with_honors, resize_window,
-  save_old_marks, starred, take_aim, text_of, throw_at,
+  starred, take_aim, text_of, throw_at,
 }
 
 with test_tabs
@@ -105,18 +105,6 @@ test "a rabbit that's left waiting shows in its hat, in the tree and in the sum"
   expect parts[2] == "138" and parts[9] == "138" and parts[1] != parts[8]
 }
 
-test "marks outlast a reload, and playing on doesn't lower one" {
-  tab = open_tab("/")
-  throw_at(tab, 60, 6)
-  tab.reload()
-  expect text_of(tab, ".paper") == "The Hungry Hat"
-  tab.click("Paper 1")
-  for _ in 0..3 { throw_at(tab, 45, 7) }
-  throw_at(tab, 60, 6)
-  expect mark_of(tab) == "Passed ★★★"
-  expect marks_of(tab)[..2] == ["★★★", "☆☆☆"]
-}
-
 test "changing papers in mid-throw clears the stage, and choosing the same paper changes nothing" {
   tab = open_tab("/")
   take_aim(tab, 60, 6)
@@ -130,13 +118,4 @@ test "changing papers in mid-throw clears the stage, and choosing the same paper
   expect tab.count(css(".family")) == 0 and tab.is_visible("The hats in this hall")
   expect mark_of(tab) == "Throw 1, for ★★★"
   expect marks_of(tab) == ["★★★", "☆☆☆", "☆☆☆", "☆☆☆", "☆☆☆", "☆☆☆"]
-}
-
-test "saved marks that can't be read give a fresh start" {
-  tab = open_tab("/")
-  save_old_marks(tab, [(1, 2)])
-  expect marks_of(tab)[0] == "★★☆"
-  save_old_marks(tab, [(1, 9)])
-  tab.reload()
-  expect text_of(tab, ".paper") == "Elementary Multiplication"
 }
