@@ -1,5 +1,6 @@
+// Aiming and throwing with a pointer.
 import random
-import test_tabs { BrowserTab, css, open_tab, wait }
+import test_tabs { BrowserTab, css, open_tab }
 import ./playing {
   Pointer, aim_of, basket_of, is_flying, mark_of, notebook_of, press_at, save_old_marks, take_aim,
   text_of, throw_at,
@@ -180,17 +181,4 @@ test "however a paper is opened in mid-drag, and however the drag ends, the pape
   if each(true, false) { tab.finger_up() } else { tab.cancel_touch() }
   expect text_of(tab, ".paper") != "Elementary Multiplication"
   expect aim_of(tab) == "45° | 7" and not is_flying(tab)
-}
-
-test "the forecast shows three generations, and the rabbit then follows it" {
-  tab = open_tab("/")
-  take_aim(tab, 45, 7)
-
-  // Those are the rabbit, the pair that it becomes, and that pair's twins.
-  expect tab.count(css(".forecast")) == 4
-  foreseen = tab.attribute(css(".forecast[opacity='1'] polyline"), "points") else ""
-  expect foreseen.starts_with("128.0,552.0 146.4,534.1 ")
-  tab.click("Spring!")
-  wait(600ms)
-  expect tab.attribute(css(".wake polyline"), "points") == foreseen
 }

@@ -1,3 +1,4 @@
+// Encores.
 import test_tabs { BrowserTab, css, open_tab, role, wait }
 import ../playing {
   aim_of, basket_of, cast_on, mark_of, marks_of, notebook_of, spells_of, take_aim, text_of,

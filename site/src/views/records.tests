@@ -1,3 +1,4 @@
+// The family tree, its words and the notebook.
 import test_tabs { css, open_tab, role, wait }
 import ../playing { aim_of, text_of, throw_at }
 
@@ -18,6 +19,20 @@ test "the family tree shows each troupe and hat, and adds up to the basket" {
   expect text_of(tab, ".family .letter") == "A | B | D | B"
   expect text_of(tab, ".family .landed") == "2 | 1 | 2"
   expect text_of(tab, ".sum > span") == "1 sprung | + 2 twins | + 2 added | = 5 in the basket"
+}
+
+test "a rabbit that's left waiting shows in its hat, in the tree and in the sum" {
+  tab = open_tab("/")
+  tab.click("Paper 3")
+  throw_at(tab, 54, 9)
+  expect tab.count(css(".hat .waiting")) == 1
+  expect tab.count(css(".family .waiting")) == 2 and tab.count(css(".family .match")) == 1
+  expect text_of(tab, ".sum > span") == "1 sprung | + 8 twins | − 1 waiting | = 8 in the basket"
+
+  // The two that met are twins of the third generation, so their line runs along that row.
+  line = tab.attribute(css(".family .match"), "d") else ""
+  parts = line.split(' ').list()
+  expect parts[2] == "138" and parts[9] == "138" and parts[1] != parts[8]
 }
 
 test "the tree grows with the throw, and doesn't give away the count" {

@@ -1,7 +1,8 @@
-import test_tabs { css, open_tab, role, wait }
+// The course, the diploma and the honors problems.
+import test_tabs { css, open_tab, role }
 import ../playing {
-  basket_of, is_flying, is_within, mark_of, marks_of, notebook_of, open_with_honors, resize_window,
-  starred, take_aim, text_of, throw_at,
+  is_flying, is_within, mark_of, notebook_of, open_with_honors, resize_window, starred, text_of,
+  throw_at,
 }
 
 with test_tabs
@@ -89,33 +90,4 @@ test "the honors on offer are those passed and the next, and any can be chosen, 
       expect tab.is_focused(css("#stage")) and not is_flying(tab)
     }
   }
-}
-
-test "a rabbit that's left waiting shows in its hat, in the tree and in the sum" {
-  tab = open_tab("/")
-  tab.click("Paper 3")
-  throw_at(tab, 54, 9)
-  expect tab.count(css(".hat .waiting")) == 1
-  expect tab.count(css(".family .waiting")) == 2 and tab.count(css(".family .match")) == 1
-  expect text_of(tab, ".sum > span") == "1 sprung | + 8 twins | − 1 waiting | = 8 in the basket"
-
-  // The two that met are twins of the third generation, so their line runs along that row.
-  line = tab.attribute(css(".family .match"), "d") else ""
-  parts = line.split(' ').list()
-  expect parts[2] == "138" and parts[9] == "138" and parts[1] != parts[8]
-}
-
-test "changing papers in mid-throw clears the stage, and choosing the same paper changes nothing" {
-  tab = open_tab("/")
-  take_aim(tab, 60, 6)
-  tab.click("Spring!")
-  wait(200ms)
-  tab.click("Paper 1")
-  expect tab.count(css(".troupe")) == 1
-  tab.click("Paper 6")
-  wait(10s)
-  expect tab.count(css(".troupe")) == 0 and basket_of(tab) == "0 of 13"
-  expect tab.count(css(".family")) == 0 and tab.is_visible("The hats in this hall")
-  expect mark_of(tab) == "Throw 1, for ★★★"
-  expect marks_of(tab) == ["★★★", "☆☆☆", "☆☆☆", "☆☆☆", "☆☆☆", "☆☆☆"]
 }

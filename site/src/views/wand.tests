@@ -1,3 +1,4 @@
+// Spells.
 import test_tabs { BrowserTab, css, open_tab, role, wait }
 import ../playing {
   aim_of, basket_of, cast_on, is_flying, letter_of, mark_of, notebook_of, press_at,
