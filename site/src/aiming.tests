@@ -2,20 +2,13 @@
 import random
 import test_tabs { BrowserTab, css, open_tab }
 import ./playing {
-  Pointer, aim_of, basket_of, is_flying, mark_of, notebook_of, press_at, save_old_marks, take_aim,
-  text_of, throw_at,
+  Pointer, aim_of, basket_of, begin_drag, is_flying, mark_of, notebook_of, open_window, press_at,
+  save_old_marks, take_aim, text_of, throw_at,
 }
 
 with test_tabs
 
 fn point_at(tab: BrowserTab, x: F64, y: F64) { tab.point_at(css("#stage"), x, y) }
-
-// The spring is at (128, 552), so this is 60° up, and 252 away, which is six notches.
-fn begin_drag(tab: BrowserTab) {
-  point_at(tab, 400.0, 400.0)
-  tab.pointer_down()
-  point_at(tab, 254.0, 334.0)
-}
 
 test "a drag aims, and letting go throws" {
   tab = open_tab("/")
@@ -39,6 +32,28 @@ test "a click or a tap only aims, and Space then throws" {
   tab.press("space")
   tab.click("Skip")
   expect basket_of(tab) == "5 of 5" and mark_of(tab) == "Passed ★★★"
+}
+
+test "a right click neither aims nor throws" {
+  tab = open_window(1280, 800, :mouse)
+  tab.right_click(css("#stage"))
+  expect aim_of(tab) == "45° | 7" and not is_flying(tab) and mark_of(tab) == "Throw 1, for ★★★"
+}
+
+test "at each point of a drag, the stage says what letting go would do" {
+  tab = open_window(1280, 800, :mouse)
+  expect text_of(tab, ".prompt") == "Press and drag to aim, then let go."
+  point_at(tab, 400.0, 400.0)
+  tab.pointer_down()
+  expect text_of(tab, ".prompt") == "Drag to spring, or let go just to aim."
+  point_at(tab, 254.0, 334.0)
+  expect text_of(tab, ".prompt") == "Let go to spring!" and tab.count(css(".forecast")) > 0
+  point_at(tab, 130.0, 550.0)
+  expect text_of(tab, ".prompt") == "Let go here to call it off."
+  expect tab.count(css(".forecast")) == 0
+  point_at(tab, 254.0, 334.0)
+  tab.pointer_up()
+  expect is_flying(tab) and aim_of(tab) == "60° | 6" and tab.count(css(".prompt")) == 0
 }
 
 // Each path is in screen pixels from where the press began.

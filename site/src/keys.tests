@@ -1,8 +1,9 @@
 // The keys, and when they play.
 import test_tabs { BoundingBox, BrowserTab, css, open_tab, role, wait }
 import ./playing {
-  Pointer, aim_of, basket_of, has_popup, is_flying, mark_of, open_window, open_with_honors,
-  press_on, press_twice, save_old_marks, spells_of, take_aim, text_of, throw_at, throw_by_keys,
+  Pointer, aim_of, basket_of, has_popup, is_flying, mark_of, notebook_of, open_window,
+  open_with_honors, press_on, press_twice, save_old_marks, spells_of, take_aim, text_of, throw_at,
+  throw_by_keys,
 }
 
 with test_tabs
@@ -23,6 +24,25 @@ test "springing twice or skipping twice is still one throw" {
   for key in ["space", "space", "escape", "escape"] { tab.press(key) }
   wait(10s)
   expect mark_of(tab) == "Throw 2, for ★★★"
+}
+
+test "a held Space makes one throw, and a held arrow aims as far as it can" {
+  set_time_limit(120s)
+  tab = open_window(1280, 800, :mouse)
+  tab.key_down("space")
+  expect is_flying(tab)
+  for _ in 0..20 {
+    wait(500ms)
+    tab.key_repeat("space")
+  }
+
+  tab.key_up("space")
+  expect not is_flying(tab) and mark_of(tab) == "Throw 2, for ★★★"
+
+  tab.key_down("up")
+  for _ in 0..50 { tab.key_repeat("up") }
+  tab.key_up("up")
+  expect aim_of(tab) == "84° | 7"
 }
 
 test "wherever Tab can put the focus, Escape calls off a drag" {
@@ -336,4 +356,44 @@ test "after a click or a tap on any tab, wherever the focus was, every key plays
       tab.press("escape")
     }
   }
+}
+
+// The page scrolls by whole pixels, so an edge can be out by a fraction of one.
+fn shows_whole_stage(tab: BrowserTab, window_height: F64) -> Bool {
+  stage = tab.bounding_box(css("#stage"))
+  stage.y.round() >= 0.0 and (stage.y + stage.height).round() <= window_height
+}
+
+test "Enter on a line of the notebook brings the whole stage into view, and the keys play" {
+  set_time_limit(120s)
+  tab = open_window(375, 667, :mouse)
+  throw_at(tab, 70, 9)
+  take_aim(tab, 45, 7)
+  tab.click("Notebook")
+  tab.scroll_by(css("html"), 0.0, 2000.0)
+  expect not shows_whole_stage(tab, 667.0)
+  tab.press_in("Aim as for throw 1", "enter")
+  expect shows_whole_stage(tab, 667.0)
+  tab.press("up")
+  throw_by_keys(tab)
+  expect notebook_of(tab)[1].starts_with("2 71° 9 ")
+}
+
+test "Enter on Encore leaves the page where it is, and the keys play" {
+  tab = open_window(375, 400, :mouse)
+  throw_at(tab, 60, 6)
+  tab.scroll_by(css("html"), 0.0, -2000.0)
+  tab.press_in("Encore", "enter")
+  expect tab.bounding_box(css("html")).y == 0.0 and not shows_whole_stage(tab, 400.0)
+  tab.press("up")
+  expect aim_of(tab) == "61° | 6"
+}
+
+test "Space in a slider springs the rabbit, and brings the whole stage into view" {
+  tab = open_window(375, 400, :mouse)
+  tab.scroll_by(css("html"), 0.0, 400.0)
+  tab.focus("Angle")
+  expect tab.bounding_box(css("#stage")).y < 0.0
+  tab.press("space")
+  expect is_flying(tab) and shows_whole_stage(tab, 400.0)
 }

@@ -94,6 +94,13 @@ pub fn double_press(tab: BrowserTab, target: Str, pointer: Pointer, gap: Duratio
   }
 }
 
+// The spring is at (128, 552), so this ends 60° up, and 252 away, which is six notches.
+pub fn begin_drag(tab: BrowserTab) {
+  tab.point_at(css("#stage"), 400.0, 400.0)
+  tab.pointer_down()
+  tab.point_at(css("#stage"), 254.0, 334.0)
+}
+
 // The hats that the stage marks as under a spell, as in "E pair, F +1".
 pub fn spells_of(tab: BrowserTab) -> Text {
   (letters, signs) = (tab.texts(css(".hat-label")), tab.texts(css(".hat .sign")))

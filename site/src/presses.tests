@@ -1,9 +1,9 @@
 // Double presses. That the keys play after any press, single or double, is in keys.tests.
 import test_tabs { BoundingBox, BrowserTab, css, open_tab, role, wait }
 import ./playing {
-  Pointer, aim_of, basket_of, cast_on, double_press, has_popup, is_flying, mark_of, number_asked,
-  open_window, open_with_honors, press_on, press_twice, save_old_marks, spells_of, text_of,
-  throw_at, throw_by_keys,
+  Pointer, aim_of, basket_of, begin_drag, cast_on, double_press, has_popup, is_flying, mark_of,
+  number_asked, open_window, open_with_honors, press_at, press_on, press_twice, save_old_marks,
+  spells_of, text_of, throw_at, throw_by_keys,
 }
 
 with test_tabs
@@ -287,4 +287,29 @@ test "whatever lies under a sign, a double press on it only casts" {
   }
 
   expect covers_spring
+}
+
+test "for half a second after a press in a dialog, the stage takes none, however far away" {
+  tab = open_window(1280, 800, :mouse)
+  tab.click("How to play")
+  wait(1s)
+  tab.click("Back to the hall")
+  wait(200ms)
+  press_at(tab, css("#stage"), 254.0, 334.0, :mouse)
+  expect aim_of(tab) == "45° | 7"
+  wait(1s)
+  press_at(tab, css("#stage"), 254.0, 334.0, :mouse)
+  expect aim_of(tab) == "60° | 6"
+}
+
+test "just after a press in a menu, the sliders and the stage take none, but Spring does" {
+  tab = open_window(1280, 800, :mouse)
+  cast_on(tab, "B", "pair")
+  wait(200ms)
+  press_on(tab, tab.bounding_box(css("input[aria-label=Power]")), :mouse)
+  begin_drag(tab)
+  tab.pointer_up()
+  expect aim_of(tab) == "45° | 7" and not is_flying(tab)
+  for button in ["Spring!", "Skip"] { tab.click(button) }
+  expect basket_of(tab) == "4 of 5"
 }

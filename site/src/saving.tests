@@ -2,8 +2,8 @@
 // the same, each against a model of its own.
 import test_tabs { css, open_tab, role, wait }
 import ./playing {
-  aim_of, basket_of, cast_on, mark_of, marks_of, notebook_of, save_as_before_spells, save_old_marks,
-  spells_of, take_aim, text_of, throw_at, throw_by_keys,
+  aim_of, basket_of, cast_on, mark_of, marks_of, notebook_of, number_asked, save_as_before_spells,
+  save_old_marks, spells_of, take_aim, text_of, throw_at, throw_by_keys,
 }
 
 with test_tabs
@@ -208,6 +208,36 @@ test "what was held back comes after another tab's throws, and gives way to its 
   }
 }
 
+test "a held hint, pass and encore outlast another tab's save, and are then saved after it" {
+  set_time_limit(120s)
+  (first, second) = (open_tab("/"), open_tab("/"))
+  for tab in [first, second] { tab.click("Paper 4") }
+  first.set_storage_full(true)
+  first.click("Hint, for a star")
+  throw_at(first, 58, 7)
+  expect mark_of(first) == "Passed ★★☆"
+  first.click("Encore")
+  cast_on(first, "A", "pair")
+  throw_at(first, 58, 7)
+  first.set_storage_full(false)
+
+  second.click("Hint, for a star")
+  throw_at(second, 46, 7)
+  expect number_asked(first) == "4" and first.is_visible(role(:button, "Encore"))
+  expect first.count(role(:alert)) == 1
+  throw_at(first, 50, 7)
+  expect first.count(role(:alert)) == 0
+
+  first.reload()
+  first.click("Paper 4")
+  for tab in [first, second] {
+    expect mark_of(tab) == "Passed ★★☆"
+    expect notebook_of(tab) == ["1 46° 7 6", "2 58° 7 3", "3 58° 7 A pair 4", "4 50° 7 A pair 6"]
+  }
+
+  expect text_of(first, ".speech") == "“Oh, very well: 58° at power 7.”"
+}
+
 // The older formats, and text that can't be read
 
 test "a mark from before sittings were kept stays, and its paper opens as passed" {
@@ -269,4 +299,21 @@ test "saved marks that can't be read give a fresh start" {
   save_old_marks(tab, [(1, 9)])
   tab.reload()
   expect text_of(tab, ".paper") == "Elementary Multiplication"
+}
+
+test "notebooks that are cut short give a fresh start, with no warning, and the old marks stay" {
+  set_time_limit(120s)
+  tab = open_tab("/")
+  save_old_marks(tab, [(3, 2)])
+  throw_at(tab, 60, 6)
+  text = tab.stored(:local, "notebooks") else panic("the throw was saved")
+  tab.store(:local, "notebooks", text.first_bytes(40))
+  tab.reload()
+  expect text_of(tab, ".paper") == "Elementary Multiplication"
+  expect marks_of(tab)[..3] == ["☆☆☆", "☆☆☆", "★★☆"]
+  expect notebook_of(tab).is_empty() and tab.count(role(:alert)) == 0
+
+  throw_at(tab, 45, 7)
+  tab.reload()
+  expect notebook_of(tab) == ["1 45° 7 6"]
 }

@@ -1,6 +1,6 @@
 // The family tree, its words and the notebook.
 import test_tabs { css, open_tab, role, wait }
-import ../playing { aim_of, text_of, throw_at }
+import ../playing { aim_of, cast_on, text_of, throw_at }
 
 with test_tabs
 
@@ -33,6 +33,16 @@ test "a rabbit that's left waiting shows in its hat, in the tree and in the sum"
   line = tab.attribute(css(".family .match"), "d") else ""
   parts = line.split(' ').list()
   expect parts[2] == "138" and parts[9] == "138" and parts[1] != parts[8]
+}
+
+test "the tree and the sum tell what became of a rabbit that never came out" {
+  tab = open_tab("/")
+  for (sign, fate, term) in [("−1", "gulp!", "− 1 swallowed"), ("pair", "held", "− 1 waiting")] {
+    cast_on(tab, "C", sign)
+    throw_at(tab, 45, 7)
+    expect text_of(tab, ".family :is(.letter, .fate)") == "C | {fate}"
+    expect text_of(tab, ".sum > span") == "1 sprung | {term} | = 0 in the basket"
+  }
 }
 
 test "the tree grows with the throw, and doesn't give away the count" {
