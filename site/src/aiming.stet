@@ -1,6 +1,7 @@
 // Aiming with a pointer, which throws when it's let go after a drag.
 import browser
 import ./game
+import ./presses { on_screen }
 import ./rules/aim { Aim, aim_toward }
 import ./rules/stage { Point }
 
@@ -16,25 +17,29 @@ pub data Drag {
   is_armed: Bool = false,
 }
 
-fn on_screen(event: PointerEvent) -> Point { Point { x: event.client_x, y: event.client_y } }
+// The browser's own event says more than the one that a handler gets.
+fn in_full(event: PointerEvent) -> browser.PointerEvent {
+  browser.event_of(event.handle)?.as<browser.PointerEvent>()
+    else panic("no pointer made this event")
+}
 
 fn Drag.has_moved_by(self, event: PointerEvent) -> Bool {
-  @has_moved or @start.distance_to(on_screen(event)) >= shortest_drag
+  @has_moved or @start.distance_to(on_screen(in_full(event))) >= shortest_drag
 }
 
 pub var drag: Drag? = none
 
 pub fn press(event: PointerEvent) {
-  if event.button != 0 or game.phase == :flying or @is_held_off { return }
+  if event.button != 0 or game.phase == :flying or presses.is_held_off { return }
 
   // Only a pointer that's alone can aim.
   if joins_other_fingers(event) or (@drag is some(drag) and drag.pointer != event.id) { return }
-  @drag = Drag { pointer: event.id, aim_before: game.aim, start: on_screen(event) }
+  @drag = Drag { pointer: event.id, aim_before: game.aim, start: on_screen(in_full(event)) }
   move(event)
 }
 
 fn joins_other_fingers(event: PointerEvent) -> Bool {
-  event.touch and browser.event_of(event.handle)?.as<browser.PointerEvent>()?.is_primary == false
+  event.touch and not in_full(event).is_primary
 }
 
 // This hears every press on the page, since a pinch can have a finger beside the stage.
@@ -75,22 +80,4 @@ task end_drag_at_new_paper {
   restart on game.paper_number
 
   @drag = none
-}
-
-// The first half of a double click or tap can close a dialog or a menu, and leave the stage or a
-// slider under the second.
-pub live is_held_off = hold_off.running
-
-task hold_off_after_popup {
-  loop {
-    // Every press is outside this while one is open, and none is at other times.
-    await Window.wait_for_press_outside("html:not(:has(dialog, [role=menu]))")
-    hold_off()
-  }
-}
-
-action hold_off() {
-  restart if running
-
-  await sleep(500ms)
 }

@@ -4,6 +4,7 @@ import page
 import widgets/shortcuts { Command }
 import ./aiming
 import ./game
+import ./presses { popup }
 
 pub type Action = steeper | flatter | stronger | weaker | spring | escape
 
@@ -38,8 +39,6 @@ pub fn show_stage() {
   Window.focus("stage")
   Window.scroll_into_view("stage")
 }
-
-const popup = "dialog, [role=menu]"
 
 // A browser leaves the focus on a button that a pointer has pressed, and a dialog or a menu gives
 // it back to the one that opened it. Space would then press that button.

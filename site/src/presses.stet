@@ -1,5 +1,13 @@
-// Where a press moves the page or changes what's under the pointer, this drops the second half of a
-// double press, before any control hears of it.
+// A double press does just what one press does. Stet itself drops the second half where another
+// control has taken the first one's place. Three guards here cover the rest, and each stops a press
+// that the others let through.
+//
+// 1. `listen` drops a press that comes soon after another and near it, if that one has scrolled the
+//    page or changed what's under the pointer. It covers every control, the stage too.
+// 2. `Button` is for a button that would stay in its place and act again, where guard 1 would see
+//    no change. Those are Hint and Next paper.
+// 3. `is_held_off` keeps presses off the stage and the sliders just after one in a dialog or a
+//    menu, even those that are too far away for guard 1.
 import browser { Element, Event, MouseEvent }
 import ./rules/stage { Point }
 
@@ -9,6 +17,13 @@ const double_press_time = 500ms
 const finger_drift = 32.0
 const mouse_drift = 8.0
 
+// The selector for an open dialog or menu.
+pub const popup = "dialog, [role=menu]"
+
+pub fn on_screen(event: MouseEvent) -> Point { Point { x: event.client_x, y: event.client_y } }
+
+// Guard 1: a press near one that has changed the page
+
 // `control` and `scroll` are as they were when the pointer came down.
 data Press { event: browser.PointerEvent, control: Element?, scroll: F64 }
 
@@ -17,8 +32,6 @@ var just_ended: Press? = none
 var is_dropping = false
 
 fn control_at(element: Element?) -> Element? { element?.closest("button, label, #stage, dialog") }
-
-fn place_of(event: MouseEvent) -> Point { Point { x: event.client_x, y: event.client_y } }
 
 fn Press.has_changed_page(self, next: Event) -> Bool {
   if window.scroll_y != @scroll { return true }
@@ -33,7 +46,7 @@ fn begin(event: browser.PointerEvent) {
   // The browser counts a mouse's clicks, but not until the mousedown. A button can wait for that.
   @is_dropping = not (is_mouse and control?.matches("button") == true)
     and @just_ended is some(first)
-    and place_of(first.event).distance_to(place_of(event))
+    and on_screen(first.event).distance_to(on_screen(event))
       <= (if is_mouse { mouse_drift } else { finger_drift })
     and first.has_changed_page(event)
 
@@ -72,4 +85,44 @@ pub fn listen() {
 
   // A finger would still move a slider.
   window.on_touchstart(event => if @is_dropping { event.prevent_default() }, passive: false)
+}
+
+// Guard 2: a button that would act twice
+
+// Each click replaces this button with a new one, which guard 1 takes for a change of the page.
+// That guard's time runs out, though, and a mouse's double click can be slower, or go on to a
+// third. So a button that `is_costly` also ignores all but the first click that the browser counts.
+pub view Button(children: view(), on.press, is_costly: Bool = false, ...button) {
+  var clicks = 0
+
+  <button
+    key={@clicks}
+    on.click={
+      if not (is_costly and event.click_count > 1) { on.press() }
+      @clicks += 1
+    }
+    ...
+  >
+    children()
+  </button>
+}
+
+// Guard 3: any press on the stage or a slider, after one that may have closed a dialog or a menu
+
+// While this is true, `aiming.press` begins no drag, and `Controls` keeps the pointer off its
+// sliders.
+pub live is_held_off = hold_off.running
+
+task hold_off_after_popup {
+  loop {
+    // Every press is outside this while one is open, and none is at other times.
+    await Window.wait_for_press_outside("html:not(:has({popup}))")
+    hold_off()
+  }
+}
+
+action hold_off() {
+  restart if running
+
+  await sleep(double_press_time)
 }

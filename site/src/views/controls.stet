@@ -1,7 +1,7 @@
 import icons { Icon }
-import ../aiming
 import ../game
 import ../keys
+import ../presses
 import ../rules/aim { Aim, highest_angle, lowest_angle, most_power }
 
 // A slider keeps the arrow keys. It's disabled during a throw, so Space moves the focus off it.
@@ -13,7 +13,7 @@ fn press_in_slider(event: KeyEvent) {
 pub view Controls() {
   live is_flying = game.phase == :flying
 
-  <div class="controls" class.held-off={aiming.is_held_off}>
+  <div class="controls" class.held-off={presses.is_held_off}>
     <label on.keydown={press_in_slider(event)}>
       <span>"Angle " <b>"{game.aim.angle}°"</b></span>
       <input

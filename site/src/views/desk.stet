@@ -2,6 +2,7 @@
 import icons { Icon }
 import ../game
 import ../keys
+import ../presses
 import ../rules/aim { Aim }
 import ../rules/papers { course }
 import ../rules/words { verdict }
@@ -34,9 +35,7 @@ fn advice(answer: Aim) -> Text {
   }
 }
 
-fn ask_hint(event: PointerEvent) {
-  // A double click mustn't cost two stars.
-  if event.click_count > 1 { return }
+fn ask_hint() {
   game.ask_hint()
 
   // Otherwise Space would buy a second hint, when it was meant to spring.
@@ -62,31 +61,25 @@ pub view Desk() {
 }
 
 view Mark() {
-  // Each hint has a button of its own, so a double tap can't go on from one to the next.
-  var hints_asked = 0
-
   <div class="mark">
     if game.sitting.is_passed() {
       <p>"Passed " <StarRow count={game.sitting.stars}/></p>
       <EncoreOffer/>
-      <Onward key={game.paper_number}/>
+      <Onward/>
     } else {
       <p>
         "Throw {game.sitting.throws.size + 1}, for "
         <StarRow count={game.sitting.stars_on_offer()}/>
       </p>
-      <button
-        key={@hints_asked}
+      <presses.Button
         class="small"
+        is_costly
         aria-disabled={not game.can_ask_hint}
-        on.click={
-          ask_hint(event)
-          @hints_asked += 1
-        }
+        on.press={ask_hint()}
       >
         <Icon name={icons.lightbulb}/>
         if game.sitting.stars_on_offer() > 1 { "Hint, for a star" } else { "Hint" }
-      </button>
+      </presses.Button>
     }
   </div>
 }
@@ -109,11 +102,17 @@ view Onward() {
       "Your diploma"<Icon name={icons.scroll}/>
     </button>
   } else {
-    <button class="primary" on.click={sit(game.paper_number + 1)}>
+    <presses.Button class="primary" on.press={sit(game.paper_number + 1)}>
       "Next paper"<Icon name={icons.arrow_right}/>
-    </button>
+    </presses.Button>
   }
   if @shows_diploma {
-    <Diploma on.close={@shows_diploma = false} on.proceed={sit_for_honors()}/>
+    <Diploma
+      on.close={@shows_diploma = false}
+      on.proceed={
+        @shows_diploma = false
+        sit_for_honors()
+      }
+    />
   }
 }

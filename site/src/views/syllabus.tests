@@ -1,8 +1,8 @@
 // The course, the diploma and the honors problems.
 import test_tabs { css, open_tab, role }
 import ../playing {
-  is_flying, is_within, mark_of, notebook_of, open_with_honors, resize_window, starred, text_of,
-  throw_at,
+  has_popup, is_flying, is_within, mark_of, notebook_of, open_with_honors, resize_window,
+  save_old_marks, starred, text_of, throw_at,
 }
 
 with test_tabs
@@ -57,6 +57,16 @@ test "after a reload, the diploma and a passed honors problem can be had again" 
   tab.click("Honors")
   tab.click(role(:menuitemradio, "Honors Problem 2"))
   expect text_of(tab, ".paper") == "Honors Problem 2" and mark_of(tab) == "Throw 1, for ★★★"
+}
+
+// A tab shows no new marks while its rabbit is in the air, so it offers a problem that's passed.
+test "the diploma closes on going to honors, though that problem has been passed meanwhile" {
+  tab = open_with_honors(0)
+  for button in ["Paper 6", "Spring!", "Your diploma"] { tab.click(button) }
+  save_old_marks(tab, [(6, 3), (7, 2)])
+  tab.click("Sit for honors")
+  expect text_of(tab, ".paper") == "Honors Problem 1" and mark_of(tab) == "Passed ★★☆"
+  expect not has_popup(tab)
 }
 
 test "the honors on offer are those passed and the next, and any can be chosen, even on a phone" {
