@@ -31,10 +31,28 @@ pub fn press(event: KeyEvent) {
   }
 }
 
-// Makes the keys play again. Window.focus would scroll a phone away from what was pressed.
+// This is for an element that holds buttons, which Space has to press as usual.
+pub fn keep_space(event: KeyEvent) {
+  if event.key == " " { event.stop_propagation() }
+}
+
+// This is for an element that holds tabs, menus, trees or tables, which have their own uses for the
+// arrows and Space.
+pub fn keep_all_but_escape(event: KeyEvent) {
+  if event.key != "Escape" { event.stop_propagation() }
+}
+
+// Handing the keys back
+//
+// The keys play while the stage has the focus, and only these two functions give it that. After a
+// pointer's press on a button outside the records, `play_after_press` does it for every view. So a
+// view makes a call of its own only for the keyboard, for the records, or to scroll, and says
+// which.
+
+// This leaves the page where it is.
 pub fn return_to_stage() { document.element("#stage").focus(prevent_scroll: true) }
 
-// The same, but with the stage in view. Focusing doesn't scroll to what has the focus already.
+// This brings the whole stage into view. Focusing doesn't scroll to what has the focus already.
 pub fn show_stage() {
   Window.focus("stage")
   Window.scroll_into_view("stage")
@@ -54,15 +72,4 @@ pub fn listen() {
   // A press needn't end in a click. One that a screen reader makes has a count of 0.
   window.on_mouseup(event => if event.detail > 0 { play_after_press() }, capture: true)
   window.on_contextmenu(_ => play_after_press(), capture: true)
-}
-
-// This is for an element that holds buttons, which Space has to press as usual.
-pub fn keep_space(event: KeyEvent) {
-  if event.key == " " { event.stop_propagation() }
-}
-
-// This is for an element that holds tabs, menus, trees or tables, which have their own uses for the
-// arrows and Space.
-pub fn keep_all_but_escape(event: KeyEvent) {
-  if event.key != "Escape" { event.stop_propagation() }
 }

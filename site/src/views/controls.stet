@@ -4,10 +4,12 @@ import ../keys
 import ../presses
 import ../rules/aim { Aim, highest_angle, lowest_angle, most_power }
 
-// A slider keeps the arrow keys. It's disabled during a throw, so Space moves the focus off it.
+// A slider keeps the arrow keys.
 fn press_in_slider(event: KeyEvent) {
   if event.key.starts_with("Arrow") { event.stop_propagation() }
-  if event.key == " " { Window.focus("stage") }
+
+  // This scrolls to the throw, and takes the keyboard off a slider that's about to be disabled.
+  if event.key == " " { keys.show_stage() }
 }
 
 pub view Controls() {

@@ -38,12 +38,15 @@ fn advice(answer: Aim) -> Text {
 fn ask_hint() {
   game.ask_hint()
 
-  // Otherwise Space would buy a second hint, when it was meant to spring.
+  // This scrolls to the new aim. For the keyboard, it also has Space spring, and buy no second
+  // hint.
   keys.show_stage()
 }
 
 fn take_encore() {
   game.take_encore()
+
+  // This is for the keyboard. It doesn't scroll, so the new number stays in view.
   keys.return_to_stage()
 }
 

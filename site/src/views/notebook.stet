@@ -3,6 +3,7 @@ import fields
 import icons { Icon }
 import extra/data_table { Table, column }
 import ../game
+import ../keys
 import ../rules/letters { in_letter_order }
 
 data Entry { number: Int, angle: Int, power: Int, rabbits: Int }
@@ -64,15 +65,19 @@ view SpellList(number: Int) {
   }
 }
 
+fn aim_again(number: Int) {
+  game.aim_as_for(number)
+
+  // This scrolls to the aim, and takes the keys from the records, for a pointer or the keyboard.
+  keys.show_stage()
+}
+
 view AimAgain(number: Int) {
   <button
     class="icon ghost small"
     aria-label="Aim as for throw {number}"
     disabled={game.phase == :flying}
-    on.click={
-      game.aim_as_for(number)
-      Window.focus("stage")
-    }
+    on.click={aim_again(number)}
   >
     <Icon name={icons.crosshair}/>
   </button>

@@ -22,7 +22,8 @@ pub view Records() {
   var sheet = Sheet.tree
 
   <section class="records light" aria-label="Records" on.keydown={keys.keep_all_but_escape(event)}>
-    // A click or a tap ends in a mouseup, and a key doesn't, so a keyboard stays in the tabs.
+    // The records keep the keys after a pointer's press, so the tabs hand them back themselves. A
+    // click or a tap ends in a mouseup, and a key doesn't, so a keyboard stays in the tabs.
     <tabs.Tabs
       id="sheets"
       class="tabs"

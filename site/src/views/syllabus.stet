@@ -8,9 +8,10 @@ import ./stars { StarRow }
 
 live next_honors = game.transcript.first_unpassed(from: course.size + 1)
 
-// The focus goes to the stage, so that the keys are ready to play.
 pub fn sit(number: Int) {
   game.open_paper(number)
+
+  // This scrolls to the new hall. For the keyboard, it also leaves the keys playing.
   keys.show_stage()
 }
 
