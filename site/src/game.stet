@@ -1,6 +1,4 @@
-// The state of the game, and all that the player can do to it.
-import json
-import storage
+// The state of the game, and all that the player can do to it. What lasts is in saving.stet.
 import ./rules/aim { Aim }
 import ./rules/cascade { Cascade, throw }
 import ./rules/encores { Encores }
@@ -12,58 +10,19 @@ import ./rules/scene { before_throw, final_tick, scene_at }
 import ./rules/sitting { Attempt }
 import ./rules/spells { Spells }
 import ./rules/stage
-import ./rules/transcript { Backlog, OldMarks, Transcript }
+import ./rules/transcript { Transcript }
+import ./saving
 
 // In review, the stage stays as the last throw left it, until the player aims again.
 pub type Phase = aiming | flying | review
 
 const opening_aim = Aim { angle: 45, power: 7 }
 
-// These are apart, since a tab that still has an old page would drop what it doesn't know. The
-// first two are only read.
-live old_marks = storage.slot("transcript", OldMarks {})
-live old_sittings = storage.slot("sittings", Transcript())
-live saved = storage.slot("notebooks", Transcript())
-
-// While its save has failed, a slot shows what it couldn't save, and stops following other tabs. So
-// the stored text is read instead, and this tab's own throws and hints wait in `backlog`.
-live saved_text = storage.slot<Text>("notebooks", "", from_text: text => some("{text}"))
-var backlog = Backlog()
-
-live in_storage = {
-  var all = if @saved.has_failed {
-    json.try_decode<Transcript>(@saved_text.value) else Transcript()
-  } else {
-    @saved.value
-  }
-
-  all.inherit(@old_sittings.value)
-  all.credit(@old_marks.value)
-  all
-}
-
-live on_record = {
-  var all = @in_storage
-  all.add(@backlog)
-  all
-}
-
-// Makes a change to the newest record, and saves it with all that was held back.
-fn save<R>(change: fn(edit Transcript) -> R) -> R {
-  @saved.read_again()
-  @saved_text.read_again()
-  var all = copy @on_record
-  outcome = change(edit all)
-  @saved.set(all)
-  @backlog = if @saved.has_failed { all.since(@in_storage) } else { Backlog() }
-  outcome
-}
-
 // A throw is on record once it's sprung, so until the count the page shows what was there before.
 var before_spring = Transcript()
-pub live transcript = if @phase == :flying { @before_spring } else { @on_record }
+pub live transcript = if @phase == :flying { @before_spring } else { saving.on_record }
 
-pub var paper_number = @on_record.first_unpassed()
+pub var paper_number = saving.on_record.first_unpassed()
 pub live paper = papers.paper(@paper_number)
 pub live exam = @paper.exam()
 pub live letters = letters_of(@exam.hall)
@@ -84,11 +43,14 @@ pub live hall = @spells.over(@exam.hall)
 // The hat that has just been refused a third spell.
 pub var refused_hat: Size? = none
 
-// This tab's latest throw, its number in the notebook, and how many of its ticks have been shown.
+// This tab's latest throw, and how many of its ticks have been shown.
 pub var cascade: Cascade? = none
-pub var throw_number = 0
 var clock = 0.0
 pub live tick = if @phase == :flying { @clock.to_int_clamped() } else { @last_tick }
+
+// The number that it was first given, which tells its family tree from the last throw's. This stays
+// the same though a held throw moves down the notebook, so that the tree keeps its zoom.
+pub var number_when_sprung = 0
 
 // The line of descent that the player has picked out in the family tree.
 pub var lit_flights: List<Size> = []
@@ -103,10 +65,9 @@ pub live is_triumph = @phase == :review and @cascade?.total == @target
 pub live can_ask_hint = @phase != :flying and @sitting.has_hint_left()
 live last_tick = @cascade.map(thrown => final_tick(thrown)) else 0
 
-// The rules are proved one at a time. These say that they're all given the same throw. One that's
-// held back stays last in the notebook, while other tabs save theirs.
+// The rules are proved one at a time. These say that they're all given the same throw.
 tested claim if @phase == :review {
-  @sitting.throws.get((if @saved.has_failed { @sitting.throws.size } else { @throw_number }) - 1)
+  @sitting.throws.get(saving.latest_number - 1)
     == Attempt { aim: @aim, spells: @spells, total: @scene.in_basket }
 }
 
@@ -156,9 +117,9 @@ pub fn lift_spells() {
 
 pub fn spring() {
   if @phase == :flying { return }
-  @before_spring = @on_record
-  save(it => it.record(@paper_number, @exam, @aim, @spells))
-  @throw_number = @on_record.sitting(@paper_number).throws.size
+  @before_spring = saving.on_record
+  saving.record_throw(@paper_number, @exam, @aim, @spells)
+  @number_when_sprung = saving.latest_number
   @cascade = throw(@hall, @aim.arc())
   @clock = 0.0
   @lit_flights = []
@@ -179,7 +140,7 @@ pub fn take_encore() {
 
 pub fn ask_hint() {
   if not @can_ask_hint { return }
-  hinted = save(it => it.take_hint(@paper_number, @exam, @aim))
+  hinted = saving.take_hint(@paper_number, @exam, @aim)
   ready_stage(hinted, Spells())
 }
 

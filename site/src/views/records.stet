@@ -47,7 +47,7 @@ pub view Records() {
 
 view TreeSheet() {
   if game.cascade is some(cascade) {
-    <div class="frame"><FamilyTree cascade={cascade} key={game.throw_number}/></div>
+    <div class="frame"><FamilyTree cascade={cascade} key={game.number_when_sprung}/></div>
     <p class="sum">
       if game.phase == :flying { "Counting…" } else { <Sum cascade={cascade}/> }
     </p>
