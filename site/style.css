@@ -25,6 +25,8 @@ h2, h3 { font-family: var(--font-heading); }
 .records th { background: #f1e4c6; }
 .records :is(th, td) { padding-inline: 0 var(--cell-gap); }
 .records table { --cell-gap: 0.375rem; min-width: 0; table-layout: auto; }
+
+/* The fourth column is the notebook's spells. data_table can give a class to its cells, but not to its heading. */
 .records :is(th, td):nth-child(4) { padding-left: 0.375rem; text-align: center; }
 
 /* A heading keeps room for its sort arrow even when that's hidden, and all six must fit a phone. */

@@ -55,7 +55,7 @@ test "in a small or a zoomed window, every control is within its width, before a
   expect is_flying(tab)
 }
 
-// These are on both sides of each size at which the layout changes, and between them.
+// These are on both sides of the sizes at which app.css moves the controls, and between them.
 const widths = [320, 360, 427, 480, 544, 545, 567, 568, 600, 667, 736, 737, 844, 896, 897, 1280]
 const heights = [240, 320, 480, 481, 800]
 
@@ -67,7 +67,8 @@ test "any window from 320 by 240 fits the controls, and has the desk as large as
   tab.click("Encore")
   throw_at(tab, 68, 5)
 
-  // The examiner's words are in proportion to the first of these, which was 198.9 on such a phone.
+  // The examiner's words are in proportion to the first of these. 198.9 is its share of the desk on
+  // such a phone, which desk.css rounds up to 199px and keeps in every window.
   parts = css(".question, .speech, .placard, .mark button")
   on_phone = tab.bounding_boxes(parts)
   expect tab.bounding_box(css(".question")).width >= 198.9

@@ -7,7 +7,3 @@ button.primary { padding-inline: 1.5rem; background-image: none; font: 700 1.3re
 
 /* presses.stet says when, and why. */
 .held-off input { pointer-events: none; }
-
-@media (max-width: 34rem) {
-  .controls { grid-template-columns: 3fr 2fr; }
-}

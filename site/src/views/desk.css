@@ -3,7 +3,8 @@
   position: relative;
   grid-area: desk;
   display: grid;
-  /* The words are sized by their column, so the owl gives way before they get too small. */
+  /* The words are sized by their column, so the owl gives way before they get too small. 199px
+     is what they'd have anyway on a phone 320 wide, rounded up from the 198.9 in layouts.tests. */
   grid-template-columns: minmax(0, 21%) minmax(199px, 1fr);
   align-items: center;
   gap: 0.9rem;

@@ -15,6 +15,7 @@ live entries = List.filled_by(game.sitting.throws.size, index => {
 })
 
 pub view Notebook() {
+  // style.css finds the spells by their place, which is fourth.
   live columns = [
     column("number", "Throw"),
     column("angle", "Angle"),

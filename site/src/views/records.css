@@ -37,13 +37,3 @@ h3 { font-size: 1.25rem; }
 }
 
 .sum b { display: block; color: var(--silk, var(--ink)); font: 700 1.5rem / 1.1 var(--font-heading); white-space: nowrap; }
-
-@media (max-width: 56rem) {
-  .records { height: 32rem; }
-}
-
-/* Spells can make a sum of six terms, with two digits in three of them. */
-@media (width < 24rem) {
-  .sum { gap: 0 2.5%; font-size: 0.7rem; }
-  .sum b { font-size: 1.2rem; }
-}

@@ -20,9 +20,3 @@ nav { display: flex; gap: 0.3rem; min-width: 0; }
 b { font: 700 1.2rem / 1.1 var(--font-heading); }
 .honors { color: var(--gold); font-size: 1.3rem; }
 .title { flex: 1; white-space: nowrap; }
-
-/* A phone that's on its side has no height to spare for a second row. */
-@media (max-width: 46rem) and ((height > 30rem) or (width < 35.5rem)) {
-  nav { order: 1; width: 100%; margin-bottom: 0.6rem; }
-  .paper-button { flex: 1; width: auto; }
-}
