@@ -1,6 +1,8 @@
 // Throws, hints and marks, within one visit.
 import test_tabs { css, open_tab, wait }
-import ./playing { aim_of, basket_of, is_flying, mark_of, marks_of, take_aim, text_of, throw_at }
+import ./playing {
+  aim_of, basket_of, cast_on, is_flying, mark_of, marks_of, take_aim, text_of, throw_at,
+}
 
 with test_tabs
 
@@ -13,6 +15,18 @@ test "the examiner refuses a near miss, and passes the exact number" {
   throw_at(tab, 60, 6)
   expect text_of(tab, ".speech") == "“5 rabbits, to the whisker. You pass!”"
   expect mark_of(tab) == "Passed ★★☆" and text_of(tab, ".banner") == "Exactly five!"
+}
+
+test "the first paper goes from a miss to a pass as README.md shows" {
+  tab = open_tab("/")
+  throw_at(tab, 55, 7)
+  expect basket_of(tab) == "7 of 5"
+  expect text_of(tab, ".member:last-child .size") == "3"
+  expect text_of(tab, ".member:has(.rule-companion) :is(.size, .letter)").ends_with("2 | E")
+  cast_on(tab, "E", "−1")
+  for button in ["Spring!", "Skip"] { tab.click(button) }
+  expect basket_of(tab) == "5 of 5" and mark_of(tab) == "Passed ★★★"
+  expect text_of(tab, ".mark button") == "Encore | Next paper"
 }
 
 test "the hints set the power and then the angle, for a star each" {
